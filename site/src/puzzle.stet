@@ -1,0 +1,30 @@
+// A puzzle that's fit to offer. The only way to make one is `Puzzle.by_deduction`.
+import ./grid { Chart, CitySize, Spot }
+import ./rules { City, Clues, is_solution, solves }
+import ./solver
+
+pub spec fn is_same_city(a: City, b: City) -> Bool {
+  a.size() == b.size() and every spot: Spot {
+    if spot.is_in(a.size()) { a.at(spot) == b.at(spot) }
+  }
+}
+
+pub type Puzzle { pub readonly clues: Clues, pub readonly answer: City }
+  claim solves(@answer, @clues)
+  // No other city fits the clues, not even one that differs only in a depth of fog.
+  claim every city: City {
+    if solves(city, @clues) { is_same_city(city, @answer) }
+  }
+
+// Returns none unless deduction fixes every height and every depth of fog.
+pub fn Puzzle.by_deduction(clues: Clues, patience: Int) -> Puzzle? {
+  claim if result is some(puzzle) { puzzle.clues == clues }
+
+  known = solver.deduce(clues, patience)
+  if grid.spots(clues.size).any(spot => known.at(spot).size != 1) { return none }
+  answer = Chart.filled_by(clues.size, spot => known.at(spot)[0])
+  if not is_solution(answer, clues) { return none }
+  Puzzle { clues, answer }
+}
+
+pub fn Puzzle.size(self) -> CitySize { @clues.size }
