@@ -24,19 +24,34 @@ pub fn deduce(clues: Clues, patience: Int) -> Knowledge {
   }
 
   var known = given(clues)
-  var is_learning = true
-  while is_learning {
+  var waiting = grid.streets(clues.size)
+
+  // The street with the fewest options is the quickest to study, and may shorten the others.
+  while waiting.find_min_by(street => known.roofs_on(street).sum(options => options.size))
+      is some(at) {
     invariant known.size() == clues.size
     invariant every city: City {
       if solves(city, clues) { admits(known, city) }
     }
 
-    next = study_each_street(known, clues, patience)
-    is_learning = next != known
+    studied = waiting.remove(at)
+    next = study(known, clues, studied, patience)
+    for street in changed_streets(known, next) {
+      if not waiting.has(street) { waiting.push(street) }
+    }
+
     known = next
   }
 
   known
+}
+
+fn changed_streets(before: Knowledge, after: Knowledge) -> List<Street> {
+  if before == after { return [] }
+  grid.streets(before.size()).filter(street => {
+    before.roofs_on(street) != after.roofs_on(street)
+      or before.fogs_on(street) != after.fogs_on(street)
+  })
 }
 
 // What the signs say, before any deduction.
@@ -51,29 +66,6 @@ fn given(clues: Clues) -> Knowledge {
 
 fn given_at(clues: Clues, spot: Spot) -> Options {
   if clues.sign_at(spot) is some(height) { [height] } else { spot.values(clues.size) }
-}
-
-fn study_each_street(take known: Knowledge, clues: Clues, patience: Int) -> Knowledge {
-  require known.size() == clues.size
-  proved require every city: City {
-    if solves(city, clues) { admits(known, city) }
-  }
-
-  claim result.size() == clues.size
-  claim every city: City {
-    if solves(city, clues) { admits(result, city) }
-  }
-
-  for street in grid.streets(clues.size) {
-    invariant known.size() == clues.size
-    invariant every city: City {
-      if solves(city, clues) { admits(known, city) }
-    }
-
-    known = study(known, clues, street, patience)
-  }
-
-  known
 }
 
 fn study(known: Knowledge, clues: Clues, street: Street, patience: Int) -> Knowledge {
