@@ -1,12 +1,5 @@
-import ./rules { Counts, Sign, clues_for }
+import ./rules { Counts, clues_for, every_sign }
 import ./samples { city_of }
-
-fn every_sign(city: City) -> List<Sign> {
-  grid.spots(city.size()).filter_map(spot => {
-    :roof(row, column) = spot else return none
-    some(Sign { row, column, height: city.at(spot) })
-  })
-}
 
 test "deduction finds the heights and the fog from the counts alone" {
   city = city_of([[1, 2, 3], [3, 1, 2], [2, 3, 1]], [0, 2, 0])

@@ -115,3 +115,10 @@ pub fn clues_for(city: City, take signs: List<Sign>) -> Clues {
     signs,
   }
 }
+
+pub fn every_sign(city: City) -> List<Sign> {
+  grid.spots(city.size()).filter_map(spot => {
+    :roof(row, column) = spot else return none
+    some(Sign { row, column, height: city.at(spot) })
+  })
+}
