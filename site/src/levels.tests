@@ -1,5 +1,5 @@
 import ./rules { Clues, Counts }
-import ./samples { city_of }
+import ./samples { city_of, first_answer }
 
 // What follows is a slow, plain search, which shares no code with the rules or the solver.
 fn plain_count(lots: [(Int, Int)]) -> Int {
@@ -76,8 +76,7 @@ test "other codes name no puzzle" {
 
 // Links and saved games name a puzzle by its number alone, so a change here would spoil them.
 test "a number keeps its puzzle" {
-  expect PuzzleId { level: :haze, number: 1 }.puzzle().answer
-    == city_of([[1, 4, 2, 3], [4, 2, 3, 1], [2, 3, 1, 4], [3, 1, 4, 2]], [1, 0, 3, 2])
+  expect PuzzleId { level: :haze, number: 1 }.puzzle().answer == first_answer()
   first_rows =
     Level.all.map(level => PuzzleId { level, number: 1 }.puzzle().answer.roofs_on(:boulevard(0)))
   expect first_rows[1] == [2, 5, 1, 3, 4] and first_rows[2] == [5, 2, 1, 3, 4]

@@ -1,5 +1,7 @@
 // Cities that several files of tests use.
+import ./game { Game }
 import ./grid { Chart }
+import ./levels { PuzzleId }
 import ./rules { City }
 
 pub fn city_of(roofs: List<List<Int>>, fogs: [Int]) -> City {
@@ -7,4 +9,18 @@ pub fn city_of(roofs: List<List<Int>>, fogs: [Int]) -> City {
     :roof(row, column) => roofs[row][column]
     :fog(row) => fogs[row]
   })
+}
+
+// The page opens with this puzzle. Its signs are in brackets.
+//
+//                1   1   3   2        fog
+//   Alder    1 | 1   4   2   3 | 2     1
+//   Birch    1 | 4  [2]  3   1 | 3     0
+//   Cedar    1 | 2   3   1   4 | 1     3
+//   Dogwood  2 |[3]  1   4   2 | 1     2
+//                2   1   1   1
+pub fn first_game() -> Game { Game(PuzzleId { level: :haze, number: 1 }.puzzle()) }
+
+pub fn first_answer() -> City {
+  city_of([[1, 4, 2, 3], [4, 2, 3, 1], [2, 3, 1, 4], [3, 1, 4, 2]], [1, 0, 3, 2])
 }

@@ -1,0 +1,113 @@
+// A puzzle, and the marks that a player has made on it.
+import json { Json }
+import ./grid { Chart, CitySize, Spot }
+import ./puzzle { Puzzle }
+import ./rules { City }
+
+// A firm mark is the player's answer. Pencil marks are the values that they're still weighing.
+pub type Mark = blank | pencil(List<Int>) | firm(Int)
+pub Mark is Json
+
+pub fn Mark.value(self) -> Int? {
+  if self is :firm(value) { value } else { none }
+}
+
+pub fn Mark.has(self, value: Int) -> Bool {
+  match self {
+    :blank => false
+    :pencil(values) => values.has(value)
+    :firm(own) => own == value
+  }
+}
+
+// Pencils a value in, or rubs it out if it's already there.
+pub fn Mark.with_pencil(self, value: Int) -> Mark {
+  :pencil(values) = self else return :pencil([value])
+  if not values.has(value) { return :pencil((values + [value]).sorted()) }
+  if values.size == 1 { :blank } else { :pencil(values.filter(other => other != value)) }
+}
+
+fn Mark.suits(self, spot: Spot, size: CitySize) -> Bool {
+  match self {
+    :blank => true
+    :pencil(values) => not values.is_empty() and values.all(value => spot.can_hold(value, size))
+    :firm(value) => spot.can_hold(value, size)
+  }
+}
+
+pub type Game { pub readonly puzzle: Puzzle, pub readonly marks: Chart<Mark> }
+  claim @marks.size() == @puzzle.size()
+  // A building with a rooftop sign always has the sign's height.
+  claim every spot: Spot {
+    if spot.is_in(@marks.size()) and @puzzle.clues.sign_at(spot) is some(height) {
+      @marks.at(spot) == :firm(height)
+    }
+  }
+
+pub fn Game.new(take puzzle: Puzzle) -> Game {
+  marks = Chart.filled_by(puzzle.size(), spot => {
+    if puzzle.clues.sign_at(spot) is some(height) { Mark.firm(height) } else { Mark.blank }
+  })
+
+  Game { puzzle, marks }
+}
+
+// Picks up a game from its `saved_marks`, leaving out any that a player couldn't have made.
+pub fn Game.resume(take puzzle: Puzzle, saved: [Mark]) -> Game {
+  var game = Game(puzzle)
+  spots = grid.spots(game.size())
+  if saved.size == spots.size {
+    for at, spot in spots { game.mark(spot, saved[at]) }
+  }
+
+  game
+}
+
+pub fn Game.saved_marks(self) -> List<Mark> { grid.spots(@size()).map(spot => @marks.at(spot)) }
+
+pub fn Game.size(self) -> CitySize { @puzzle.size() }
+
+pub fn Game.has_sign(self, spot: Spot) -> Bool { @puzzle.clues.sign_at(spot) is not none }
+
+// Does nothing if the spot has a sign, or the mark is out of its range.
+pub fn Game.mark(edit self, spot: Spot, mark: Mark) {
+  require spot.is_in(@size())
+  claim identical(@puzzle, old @puzzle)
+  claim if mark.suits(spot, @size()) and not @has_sign(spot) {
+    @marks.at(spot) == mark
+  } else {
+    identical(self, old self)
+  }
+
+  claim every other: Spot {
+    if other.is_in(@size()) and other != spot { @marks.at(other) == (old @marks).at(other) }
+  }
+
+  if mark.suits(spot, @size()) and not @has_sign(spot) { @marks.set(spot, mark) }
+}
+
+// The city as it's marked so far. Without a firm mark, a lot is empty and a boulevard is clear.
+pub fn Game.city(self) -> City {
+  Chart.filled_by(@size(), spot => @marks.at(spot).value() else 0)
+}
+
+pub fn Game.is_won(self) -> Bool {
+  claim result == every spot: Spot {
+    if spot.is_in(@size()) { @marks.at(spot) == :firm(@puzzle.answer.at(spot)) }
+  }
+
+  grid.spots(@size()).all(spot => @marks.at(spot).value() == @puzzle.answer.at(spot))
+}
+
+// Whether another building in the same row or column is marked with this one's height.
+pub fn Game.is_repeated(self, spot: Spot) -> Bool {
+  :roof(row, column) = spot else return false
+  height = @marks.at(spot).value() else return false
+  @marks.roofs_on(:boulevard(row)).count(mark => mark.value() == height) > 1
+    or @marks.roofs_on(:avenue(column)).count(mark => mark.value() == height) > 1
+}
+
+// The spots that have no firm mark yet.
+pub fn Game.open_spots(self) -> List<Spot> {
+  grid.spots(@size()).filter(spot => @marks.at(spot).value() is none)
+}

@@ -1,0 +1,53 @@
+import ./samples { first_answer, first_game }
+
+test "the game is won only once the fog is marked too, even where there's none" {
+  var game = first_game()
+  for spot in grid.spots(4) {
+    if spot != :fog(1) { game.mark(spot, :firm(first_answer().at(spot))) }
+  }
+
+  expect not game.is_won() and game.open_spots() == [:fog(1)]
+  game.mark(:fog(1), each(Mark.pencil([0]), Mark.firm(1)))
+  expect not game.is_won()
+  game.mark(:fog(1), :firm(0))
+  expect game.is_won()
+}
+
+test "a sign can't be changed, and a mark has to be in range" {
+  var game = first_game()
+  game.mark(:roof(1, 1), :blank)
+  game.mark(:roof(0, 0), each(Mark.firm(0), Mark.firm(5), Mark.pencil([1, 5])))
+  game.mark(:fog(0), :firm(4))
+  expect game == first_game()
+}
+
+test "a pencil mark comes and goes" {
+  expect Mark.blank.with_pencil(3).with_pencil(1) == :pencil([1, 3])
+  expect Mark.pencil([1, 3]).with_pencil(3) == :pencil([1])
+  expect Mark.pencil([1]).with_pencil(1) == :blank
+  expect Mark.firm(2).with_pencil(4) == :pencil([4])
+}
+
+test "a height is repeated along a row or a column, but fog and pencil marks never are" {
+  var game = first_game()
+  game.mark(:roof(1, 3), :firm(2))
+  game.mark(:roof(0, 0), :firm(3))
+  game.mark(:roof(2, 2), :firm(2))
+  game.mark(:roof(2, 1), :pencil([2]))
+  game.mark(:fog(2), :firm(2))
+  expect grid.spots(4).filter(spot => game.is_repeated(spot))
+    == [:roof(0, 0), :roof(1, 1), :roof(1, 3), :roof(3, 0)]
+}
+
+test "a game resumes from its marks" {
+  var game = first_game()
+  game.mark(:roof(2, 1), :pencil([1, 3]))
+  game.mark(:fog(3), :firm(0))
+  expect Game.resume(game.puzzle, game.saved_marks()) == game
+}
+
+test "marks that were saved by hand can't break a game" (saved: [Mark; 20]) {
+  game = Game.resume(first_game().puzzle, saved[..each(19, 20)])
+  expect grid.spots(4).all(spot => game.marks.at(spot).suits(spot, 4))
+  expect game.marks.at(:roof(3, 0)) == :firm(3)
+}
