@@ -1,0 +1,151 @@
+// The colors and the shapes that both pictures use.
+import browser
+import math { tau }
+import ./layout { Area }
+
+pub type Pen = CanvasRenderingContext2D
+
+pub const ink = "#0b1026"
+pub const paper = "#f3f5ff"
+pub const muted = "#a3add6"
+pub const lamp = "#ffd479"
+pub const right = "#6fe0ae"
+pub const wrong = "#ff6b7a"
+
+// Each height has its own color, so that a building can be recognized from any side.
+const wall_colors: List<Text> = ["#2f9c9c", "#3f7fd0", "#6a66d9", "#9c5cc9", "#c95a9b", "#dd7d5c"]
+
+pub fn mist(opacity: F64) -> Text { "rgb(208 218 243 / {opacity})" }
+
+// A number from 0 to 1 that looks random, but is the same in every frame.
+pub fn scatter(seed: Int) -> F64 {
+  wave = (F64(seed) * 12.9898 + 1.0).sin() * 43758.5453
+  wave - wave.floor()
+}
+
+pub fn fill(pen: Pen, area: Area, color: Str, radius: F64 = 0.0) {
+  pen.fill_style = color
+  pen.begin_path()
+  pen.round_rect(area.x, area.y, area.width, area.height, radius)
+  pen.fill()
+}
+
+pub fn outline(pen: Pen, area: Area, color: Str, radius: F64, width: F64) {
+  pen.stroke_style = color
+  pen.line_width = width
+  pen.begin_path()
+  pen.round_rect(area.x, area.y, area.width, area.height, radius)
+  pen.stroke()
+}
+
+pub fn disc(pen: Pen, x: F64, y: F64, radius: F64, color: Str) {
+  pen.fill_style = color
+  pen.begin_path()
+  pen.arc(x, y, radius, 0, tau)
+  pen.fill()
+}
+
+// Writes text that's centered on a point.
+pub fn write(pen: Pen, text: Str, x: F64, y: F64, size: F64, color: Str) {
+  pen.font = "600 {size}px 'Avenir Next', 'Segoe UI', Helvetica, Arial, sans-serif"
+  pen.text_align = :center
+  pen.fill_style = color
+  pen.fill_text(text, x, y + size * 0.35)
+}
+
+fn wash(pen: Pen, area: Area, top: Str, bottom: Str) {
+  gradient = pen.create_linear_gradient(0, area.y, 0, area.bottom())
+  gradient.add_color_stop(0, top)
+  gradient.add_color_stop(1, bottom)
+  pen.fill_style = gradient
+  pen.fill_rect(area.x, area.y, area.width, area.height)
+}
+
+pub fn sky(pen: Pen, area: Area, dawn: F64) {
+  wash(pen, area, "#161e47", "#2c3569")
+  if dawn > 0.0 {
+    wash(pen, area, "rgb(66 74 142 / {dawn})", "rgb(255 184 140 / {dawn})")
+  }
+}
+
+// Draws a building of this height. While it's rising or sinking, `walls` may be taller or shorter.
+pub fn building(pen: Pen, walls: Area, height: Int, storey: F64, seed: Int) {
+  if walls.height < 1.0 { return }
+  fill(pen, walls, wall_colors.get(height - 1) else muted)
+  side = walls.column(4, 5)
+  fill(pen, side, "rgb(11 16 38 / 0.3)")
+  fill(pen, Area { ..walls, height: min(3.0, storey * 0.12) }, "rgb(255 255 255 / 0.45)")
+  for floor in 0..(walls.height / storey + 0.1).to_int_clamped(0, wall_colors.size) {
+    y = walls.bottom() - F64(floor + 1) * storey
+    front = Area {
+      x: walls.x + 2.0,
+      y: y + storey * 0.1,
+      width: side.x - walls.x - 4.0,
+      height: storey * 0.9,
+    }
+
+    windows(pen, front, seed * 97 + floor * 7)
+  }
+}
+
+fn windows(pen: Pen, floor: Area, seed: Int) {
+  for at in 0..3 {
+    bay = floor.column(at, 3)
+    pane = Area { ..bay.standing(bay.width * 0.52, bay.height * 0.5), y: bay.y + bay.height * 0.25 }
+    fill(pen, pane, if scatter(seed + at) < 0.55 { "#ffe6ad" } else { "rgb(11 16 38 / 0.4)" })
+  }
+}
+
+// A bank of fog that's `level` storeys deep. It laps a little over the roofs that it hides.
+pub fn fog_bank(pen: Pen, air: Area, level: F64, storey: F64, drift: F64) {
+  if level <= 0.0 { return }
+  swell = storey * min(level, 1.0)
+  for layer in 0..3 {
+    surface = air.bottom() - level * storey - swell * (0.1 + 0.09 * F64(layer))
+    phase = drift * (0.5 - 0.45 * F64(layer)) + 2.0 * F64(layer)
+    fill_wave(pen, air, surface, swell * 0.05, phase)
+  }
+}
+
+fn fill_wave(pen: Pen, air: Area, surface: F64, amplitude: F64, phase: F64) {
+  steps = (air.width / 6.0).to_int_clamped(1, 200)
+  pen.begin_path()
+  pen.move_to(air.x, air.bottom())
+  for step in 0..=steps {
+    x = air.x + air.width * F64(step) / F64(steps)
+    pen.line_to(
+      x,
+      surface + amplitude * ((x / 31.0 + phase).sin() + (x / 13.0 - phase * 1.3).sin() * 0.6),
+    )
+  }
+
+  pen.line_to(air.right(), air.bottom())
+  pen.fill_style = mist(0.36)
+  pen.fill()
+}
+
+// Loose wisps at every height stand for fog whose depth isn't marked yet.
+pub fn wisps(pen: Pen, air: Area, drift: F64, seed: Int) {
+  for wisp in 0..(air.width / 70.0).to_int_clamped(3, 8) {
+    own = seed * 53 + wisp * 3
+    journey = scatter(own) + drift * (0.008 + 0.014 * scatter(own + 1))
+    along = journey - journey.floor()
+    reach = min(air.width * 0.5, 130.0)
+    x = air.x + reach * 0.7 + along * (air.width - reach * 1.4)
+    y = air.y + air.height * (0.35 + 0.52 * scatter(own + 2))
+    glow(pen, x, y, reach, air.height * 0.15, mist(0.22 * (along * tau / 2.0).sin()), mist(0.0))
+  }
+}
+
+// An oval that fades from one color in its middle to another at its edge.
+pub fn glow(pen: Pen, x: F64, y: F64, radius_x: F64, radius_y: F64, inner: Str, outer: Str) {
+  pen.save()
+  pen.translate(x, y)
+  pen.scale(radius_x, radius_y)
+  gradient = pen.create_radial_gradient(0, 0, 0, 0, 0, 1)
+  gradient.add_color_stop(0, inner)
+  gradient.add_color_stop(1, outer)
+  pen.fill_style = gradient
+  pen.fill_rect(-1, -1, 2, 2)
+  pen.restore()
+}
