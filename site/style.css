@@ -62,6 +62,18 @@ main {
   gap: 1.25rem;
 }
 
+.beside {
+  display: grid;
+  grid-template-columns: minmax(0, 1fr);
+  gap: 0.6rem;
+}
+
+.panel {
+  padding: 0.75rem 1rem;
+  border-radius: 18px;
+  background: var(--panel);
+}
+
 .loading {
   display: grid;
   place-content: center;

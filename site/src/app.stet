@@ -1,15 +1,18 @@
 // Skyline in the Fog: a skyline puzzle in which the depth of the fog is one of the unknowns.
+import ./keyboard
 import ./session
 import ./views/board { Board }
+import ./views/keypad { Keypad }
 
 view Page() {
-  <div class="page dark">
+  <div class="page dark" on.keydown={keyboard.press(event)}>
     <header>
       <h1>"Skyline " <span>"in the Fog"</span></h1>
     </header>
     <main>
       if session.current is some(game) {
         <Board game={game}/>
+        <div class="beside"><Keypad game={game}/></div>
       } else {
         <p class="loading" role="status">"The fog is rolling in…"</p>
       }

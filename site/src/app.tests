@@ -1,5 +1,5 @@
-import test_tabs
-import ./player { described, open_game, selected }
+import test_tabs { css }
+import ./player { described, mark, open_game, selected }
 
 with test_tabs
 
@@ -21,4 +21,62 @@ test "a count takes the selection on to its street" {
   expect selected(tab) == "Cedar & 4th"
   tab.click("2nd Avenue from the south")
   expect selected(tab) == "Cedar & 2nd"
+}
+
+test "the keypad offers heights for a building, and depths for the fog" {
+  tab = open_game()
+  expect tab.texts(css(".numbers button")) == ["1", "2", "3", "4"]
+  tab.click("4")
+  expect described(tab, "Alder & 1st") == "height 4"
+  tab.click("Fog on Cedar")
+  expect tab.is_visible("Depth of the fog on Cedar Boulevard")
+  expect tab.texts(css(".numbers button")) == ["0", "1", "2", "3"]
+  tab.click("0")
+  expect described(tab, "Fog on Cedar") == "depth 0"
+  tab.click("Erase")
+  expect described(tab, "Fog on Cedar") == "unmarked"
+}
+
+test "the keys move and mark, but leave signs alone, and ignore what's out of range" {
+  tab = open_game()
+  for key in ["0", "5", "ctrl+1", "down", "right", "4", "backspace"] { tab.press(key) }
+  expect tab.is_focused("Birch & 2nd") and described(tab, "Birch & 2nd") == "sign 2"
+  expect tab.is_disabled("4") and tab.is_disabled("Undo")
+  for key in ["right", "right", "right", "3", "4"] { tab.press(key) }
+  expect described(tab, "Fog on Birch") == "depth 3"
+}
+
+test "pencil marks come and go, and a firm mark replaces them" {
+  tab = open_game()
+  tab.click("Pencil")
+  for key in ["3", "1", "2", "2"] { tab.press(key) }
+  expect described(tab, "Alder & 1st") == "maybe 1 or 3"
+  expect tab.texts(css(".numbers [aria-pressed=true]")) == ["1", "3"]
+  for key in ["p", "2"] { tab.press(key) }
+  expect described(tab, "Alder & 1st") == "height 2"
+}
+
+test "a mark that's made twice is one step, and a restart can be undone" {
+  tab = open_game()
+  for key in ["1", "2", "2", "ctrl+z"] { tab.press(key) }
+  expect described(tab, "Alder & 1st") == "height 1"
+  tab.click("Redo")
+  tab.click("Restart")
+  expect described(tab, "Alder & 1st") == "unmarked" and tab.is_disabled("Restart")
+  tab.press("ctrl+z")
+  expect described(tab, "Alder & 1st") == "height 2"
+}
+
+test "a repeat is pointed out at once, and a count is judged once its fog is marked too" {
+  tab = open_game()
+  mark(tab, "Birch & 1st", 3)
+  expect described(tab, "Birch & 1st") == "height 3, repeated"
+  expect described(tab, "Dogwood & 1st") == "sign 3, repeated"
+  mark(tab, "Birch & 1st", 4)
+  mark(tab, "Birch & 3rd", 3)
+  mark(tab, "Birch & 4th", 1)
+  expect described(tab, "Birch Boulevard from the east") == "count 3, open"
+  mark(tab, "Fog on Birch", 1)
+  expect described(tab, "Birch Boulevard from the east") == "count 3, missed"
+  expect described(tab, "Birch Boulevard from the west") == "count 1, met"
 }

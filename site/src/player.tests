@@ -18,3 +18,8 @@ pub fn described(tab: BrowserTab, target: Str) -> Text {
 }
 
 pub fn selected(tab: BrowserTab) -> Text { tab.name_of(css(".board [aria-current=true]")) }
+
+pub fn mark(tab: BrowserTab, spot: Str, value: Int) {
+  if selected(tab) != spot { tab.click(spot) }
+  tab.press("{value}")
+}

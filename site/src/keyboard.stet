@@ -1,0 +1,48 @@
+// The keys that play the game. The help sheet lists these same commands.
+import widgets/shortcuts { Command }
+import ./session
+import ./views/board
+
+pub type Action = enter(Int) | move(down: i8, east: i8) | turn | pencil | erase | undo | redo
+
+pub const listed_commands: List<Command<Action>> = [
+  Command { id: :turn, label: "Turn to the cross street", keys: "t" },
+  Command { id: :pencil, label: "Pencil on or off", keys: "p" },
+  Command { id: :erase, label: "Erase", keys: "backspace" },
+  Command { id: :undo, label: "Undo", keys: "mod+z" },
+  Command { id: :redo, label: "Redo", keys: "mod+shift+z" },
+]
+
+const other_commands: List<Command<Action>> = [
+  Command { id: :move(-1, 0), label: "North", keys: "up" },
+  Command { id: :move(1, 0), label: "South", keys: "down" },
+  Command { id: :move(0, -1), label: "West", keys: "left" },
+  Command { id: :move(0, 1), label: "East", keys: "right" },
+  Command { id: :erase, label: "Erase", keys: "delete" },
+  Command { id: :redo, label: "Redo", keys: "mod+y" },
+]
+
+var listener = shortcuts.Listener()
+
+pub fn press(event: KeyEvent) {
+  match action_for(event) else return {
+    :enter(value) => session.enter(value)
+    :move(down, east) => {
+      session.move_selection(down, east)
+      Window.focus(board.spot_id(session.selection.spot))
+    }
+    :turn => session.pick(session.selection.spot)
+    :pencil => session.toggle_pencil()
+    :erase => session.erase()
+    :undo => session.step_back()
+    :redo => session.step_forward()
+  }
+}
+
+fn action_for(event: KeyEvent) -> Action? {
+  if event.key.to_int() is some(digit) and not (event.ctrl or event.meta or event.alt) {
+    return :enter(digit)
+  }
+
+  @listener.press(event, listed_commands + other_commands)
+}

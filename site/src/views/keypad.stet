@@ -1,0 +1,51 @@
+// The buttons that mark the selected spot.
+import icons { Icon }
+import ../rules/game { Game }
+import ../rules/grid { Spot }
+import ../session
+
+pub view Keypad(game: Game) {
+  live spot = session.selection.spot
+  live mark = game.marks.at(@spot)
+  live is_locked = game.has_sign(@spot) or game.is_won()
+
+  <section class="panel keypad" aria-label="Marks">
+    <p class="prompt">{prompt(game, @spot)}</p>
+    <div class="numbers" class.pencil={session.is_pencil}>
+      for number in @spot.values(game.size()) {
+        <button
+          aria-pressed={@mark.has(number)}
+          disabled={@is_locked}
+          on.click={session.enter(number)}
+        >
+          "{number}"
+        </button>
+      }
+    </div>
+    <div class="tools">
+      <button class="ghost" aria-pressed={session.is_pencil} on.click={session.toggle_pencil()}>
+        <Icon name={icons.pencil}/>"Pencil"
+      </button>
+      <button class="ghost" disabled={@is_locked or @mark == :blank} on.click={session.erase()}>
+        <Icon name={icons.eraser}/>"Erase"
+      </button>
+      <button class="ghost" disabled={not session.can_undo} on.click={session.step_back()}>
+        <Icon name={icons.undo_2}/>"Undo"
+      </button>
+      <button class="ghost" disabled={not session.can_redo} on.click={session.step_forward()}>
+        <Icon name={icons.redo_2}/>"Redo"
+      </button>
+      <button class="ghost" disabled={game == Game(game.puzzle)} on.click={session.start_over()}>
+        <Icon name={icons.rotate_ccw}/>"Restart"
+      </button>
+    </div>
+  </section>
+}
+
+fn prompt(game: Game, spot: Spot) -> Text {
+  if game.has_sign(spot) { return "{spot.title()} has a rooftop sign" }
+  match spot {
+    :roof(_, _) => "Height at {spot.title()}"
+    :fog(row) => "Depth of the fog on {grid.Street.boulevard(row).title()}"
+  }
+}
