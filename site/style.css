@@ -20,6 +20,7 @@
   --board-width: clamp(28rem, (100dvh - 6rem) * var(--board-shape), 58rem);
 }
 
+html,
 body,
 .page {
   background: var(--night);
@@ -87,4 +88,6 @@ main {
 @media (max-width: 760px) {
   .page { padding: 0 0.5rem 1rem; }
   main { grid-template-columns: minmax(0, 1fr); gap: 0.5rem; }
+  .panel { padding: 0.6rem; }
+  .street { order: 1; }
 }

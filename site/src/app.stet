@@ -3,6 +3,7 @@ import ./keyboard
 import ./session
 import ./views/board { Board }
 import ./views/keypad { Keypad }
+import ./views/street_view { StreetView }
 
 view Page() {
   <div class="page dark" on.keydown={keyboard.press(event)}>
@@ -12,7 +13,10 @@ view Page() {
     <main>
       if session.current is some(game) {
         <Board game={game}/>
-        <div class="beside"><Keypad game={game}/></div>
+        <div class="beside">
+          <StreetView game={game}/>
+          <Keypad game={game}/>
+        </div>
       } else {
         <p class="loading" role="status">"The fog is rolling in…"</p>
       }

@@ -31,7 +31,7 @@ pub fn press(event: KeyEvent) {
       session.move_selection(down, east)
       Window.focus(board.spot_id(session.selection.spot))
     }
-    :turn => session.pick(session.selection.spot)
+    :turn => session.turn_to(session.selection.cross_street())
     :pencil => session.toggle_pencil()
     :erase => session.erase()
     :undo => session.step_back()

@@ -23,3 +23,26 @@ pub fn mark(tab: BrowserTab, spot: Str, value: Int) {
   if selected(tab) != spot { tab.click(spot) }
   tab.press("{value}")
 }
+
+// Presses the keys that are named, one after another.
+pub fn press_all(tab: BrowserTab, keys: Str) {
+  for key in keys.split(' ') { tab.press(key) }
+}
+
+// Which of the pictures' plain colors is at a point, in the coordinates of a frame this wide.
+pub fn color_name(tab: BrowserTab, canvas: Str, frame_width: F64, x: F64, y: F64) -> Text {
+  scale = tab.bounding_box(canvas).width / frame_width
+  color = tab.color_at(canvas, x * scale, y * scale)
+  match (color.r, color.g, color.b) {
+    (47, 156, 156) => "wall 1"
+    (63, 127, 208) => "wall 2"
+    (106, 102, 217) => "wall 3"
+    (156, 92, 201) => "wall 4"
+    (111, 224, 174) => "right"
+    (255, 107, 122) => "wrong"
+    (200..=255, 170..=215, 110..=135) => "lamp"
+    (125..=230, 135..=230, 170..=250) => "fog"
+    (0..=95, 0..=105, 0..=155) => "night"
+    else => "{color.r} {color.g} {color.b}"
+  }
+}

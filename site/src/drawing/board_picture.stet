@@ -139,7 +139,7 @@ fn draw_pencil(pen: Pen, area: Area, values: [Int], per_line: Int) {
     y = area.middle_y() + 3.0 + 24.0 * (F64(down) - F64(lines.size - 1) / 2.0)
     for across, value in line {
       x = area.middle_x() + 25.0 * (F64(across) - F64(line.size - 1) / 2.0)
-      paint.disc(pen, x, y, 12.0, "rgb(11 16 38 / 0.75)")
+      paint.disc(pen, x, y, 12.0, "#1d2550")
       paint.write(pen, "{value}", x, y, 18.0, "#b9c6ff")
     }
   }

@@ -100,28 +100,35 @@ fn windows(pen: Pen, floor: Area, seed: Int) {
 pub fn fog_bank(pen: Pen, air: Area, level: F64, storey: F64, drift: F64) {
   if level <= 0.0 { return }
   swell = storey * min(level, 1.0)
+  body = air.standing(air.width, level * storey)
+  shade = pen.create_linear_gradient(0, body.y - swell * 0.55, 0, air.bottom())
+  shade.add_color_stop(0, mist(0.0))
+  shade.add_color_stop(swell * 0.5 / (body.height + swell * 0.55), mist(0.42))
+  shade.add_color_stop(1, "rgb(122 136 200 / 0.36)")
+  pen.fill_style = shade
   for layer in 0..3 {
-    surface = air.bottom() - level * storey - swell * (0.1 + 0.09 * F64(layer))
-    phase = drift * (0.5 - 0.45 * F64(layer)) + 2.0 * F64(layer)
-    fill_wave(pen, air, surface, swell * 0.05, phase)
+    phase = drift * (0.55 - 0.4 * F64(layer)) + 2.0 * F64(layer)
+    trace_wave(pen, air, body.y - swell * (0.16 + 0.1 * F64(layer)), swell * 0.09, phase)
+    pen.fill()
   }
+
+  pen.save()
+  pen.clip()
+  wisps(pen, body, drift, 7)
+  pen.restore()
 }
 
-fn fill_wave(pen: Pen, air: Area, surface: F64, amplitude: F64, phase: F64) {
-  steps = (air.width / 6.0).to_int_clamped(1, 200)
+fn trace_wave(pen: Pen, air: Area, surface: F64, amplitude: F64, phase: F64) {
+  steps = (air.width / 5.0).to_int_clamped(1, 200)
   pen.begin_path()
   pen.move_to(air.x, air.bottom())
   for step in 0..=steps {
     x = air.x + air.width * F64(step) / F64(steps)
-    pen.line_to(
-      x,
-      surface + amplitude * ((x / 31.0 + phase).sin() + (x / 13.0 - phase * 1.3).sin() * 0.6),
-    )
+    ripple = (x / 29.0 + phase).sin() + 0.6 * (x / 11.0 - phase * 1.3).sin()
+    pen.line_to(x, surface + amplitude * ripple)
   }
 
   pen.line_to(air.right(), air.bottom())
-  pen.fill_style = mist(0.36)
-  pen.fill()
 }
 
 // Loose wisps at every height stand for fog whose depth isn't marked yet.

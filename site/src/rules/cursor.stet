@@ -9,6 +9,12 @@ pub fn Cursor.street(self) -> Street {
   :boulevard(@spot.row())
 }
 
+// The other street at this corner. A fog gauge has no corner, so it leads to the first avenue.
+pub fn Cursor.cross_street(self) -> Street {
+  :roof(row, column) = @spot else return :avenue(0)
+  if @is_across { :avenue(column) } else { :boulevard(row) }
+}
+
 // Picking a building for a second time turns to its other street.
 pub fn Cursor.picked(self, spot: Spot) -> Cursor {
   if spot is :fog(_) { return Cursor { spot } }

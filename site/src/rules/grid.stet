@@ -69,6 +69,10 @@ pub fn Street.roof(self, at: Int) -> Spot {
 // The fog that a building stands in is its boulevard's, whichever way it's looked at.
 pub fn Street.fog(self, at: Int) -> Spot { :fog(@roof(at).row()) }
 
+pub fn Street.crossing(self, at: Int) -> Street {
+  if self is :boulevard(_) { :avenue(at) } else { :boulevard(at) }
+}
+
 pub fn Street.short_title(self) -> Text {
   match self {
     :boulevard(row) => boulevard_names[row]

@@ -1,7 +1,7 @@
 // The view along a street, according to the player's marks. It never looks at the answer.
 import ./game { Game }
 import ./grid { Street }
-import ./sight { Sight, sights }
+import ./sight { sights }
 
 pub type End = start | finish
 
@@ -16,19 +16,17 @@ pub table side_name(street: Street, end: End) -> Str {
 pub type Verdict = open | met | missed
 
 pub data Outlook {
-  sights: List<Sight>,  // These are in the street's own order, from whichever end it's seen.
-  seen: List<Int>,      // The heights of the roofs that count, nearest first.
+  seen: List<Int>,  // Where the roofs that count stand along the street, nearest first.
   wanted: Int,
   verdict: Verdict,
 }
 
 pub fn look(game: Game, street: Street, end: End) -> Outlook {
   city = game.city()
-  heights = facing(end, city.roofs_on(street))
-  found = sights(heights, facing(end, city.fogs_on(street)))
+  found = sights(facing(end, city.roofs_on(street)), facing(end, city.fogs_on(street)))
   var seen = List<Int>()
-  for at, height in heights {
-    if found[at] == :seen { seen.push(height) }
+  for step, at in facing(end, List.filled_by(game.size(), at => at)) {
+    if found[step] == :seen { seen.push(at) }
   }
 
   counts = game.puzzle.clues.counts(street)
@@ -41,7 +39,7 @@ pub fn look(game: Game, street: Street, end: End) -> Outlook {
     :missed
   }
 
-  Outlook { sights: facing(end, found), seen, wanted, verdict }
+  Outlook { seen, wanted, verdict }
 }
 
 fn facing<T: Copy>(end: End, items: [T]) -> List<T> {

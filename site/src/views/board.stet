@@ -6,6 +6,7 @@ import ../drawing/layout { Area }
 import ../rules/game { Game }
 import ../rules/grid { Spot, Street }
 import ../rules/outlook { End }
+import ../rules/wording
 import ../session
 import ./stage
 
@@ -61,7 +62,7 @@ pub fn spot_id(spot: Spot) -> HtmlName {
 fn describe_spot(game: Game, spot: Spot) -> Text {
   words = match game.marks.at(spot) {
     :blank => "unmarked"
-    :pencil(values) => "maybe " + values.map(value => "{value}").join(" or ")
+    :pencil(values) => "maybe " + wording.listed(values, "or")
     :firm(depth) if spot is :fog(_) => "depth {depth}"
     :firm(height) if game.has_sign(spot) => "sign {height}"
     :firm(height) => "height {height}"

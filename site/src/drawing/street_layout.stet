@@ -1,0 +1,29 @@
+// Where things are in the street view. The street is drawn from the side, and at each of its ends
+// is a window that shows it head on, to the same scale.
+import ../rules/grid { Street }
+import ../rules/outlook { End }
+import ./layout { Area }
+
+pub const frame = Area { x: 0.0, y: 0.0, width: 520.0, height: 300.0 }
+pub const side = Area { x: 84.0, y: 0.0, width: 352.0, height: 254.0 }
+
+const window_width = 78.0
+const tallest_height = 196.0
+
+pub fn window(end: End) -> Area {
+  Area {
+    ..side,
+    x: if end == :start { 0.0 } else { frame.width - window_width },
+    width: window_width,
+  }
+}
+
+pub fn storey_height(size: Int) -> F64 { tallest_height / F64(size) }
+
+// The row of each bank of fog that a street passes through, and the air that the bank lies in.
+pub fn banks(street: Street, size: Int) -> List<(Int, Area)> {
+  match street {
+    :boulevard(row) => [(row, side)]
+    :avenue(_) => List.filled_by(size, row => (row, side.column(row, size)))
+  }
+}

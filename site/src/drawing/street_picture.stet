@@ -1,0 +1,126 @@
+// Draws the selected street as the player has marked it, and what's seen from each of its ends.
+import browser
+import ../rules/grid { Street }
+import ../rules/outlook { End, Outlook }
+import ./layout { Area }
+import ./paint { Pen }
+import ./scene { Scene }
+import ./street_layout { side, storey_height }
+
+pub fn draw(pen: Pen, scene: Scene) {
+  street = scene.cursor.street()
+  draw_sky(pen, scene)
+  for at in 0..scene.game.size() { draw_lot(pen, scene, street, at) }
+  draw_fog(pen, scene, street)
+  for end in End.all {
+    vista = outlook.look(scene.game, street, end)
+    draw_beams(pen, scene, street, end, vista)
+    draw_window(pen, scene, street, end, vista)
+  }
+}
+
+fn draw_sky(pen: Pen, scene: Scene) {
+  paint.sky(pen, side, scene.dawn)
+  for star in 0..36 {
+    x = side.x + 2.0 + (side.width - 4.0) * paint.scatter(star)
+    twinkle = 0.45 + 0.25 * (scene.drift + F64(star)).sin()
+    paint.disc(
+      pen,
+      x,
+      130.0 * paint.scatter(star + 100),
+      0.9,
+      paint.mist(twinkle * (1.0 - scene.dawn)),
+    )
+  }
+
+  (moon_x, moon_y) = (side.right() - 26.0, 24.0)
+  paint.glow(pen, moon_x, moon_y, 24.0, 24.0, paint.mist(0.45), paint.mist(0.0))
+  paint.disc(pen, moon_x, moon_y, 9.0, paint.paper)
+}
+
+fn walls_of(scene: Scene, street: Street, at: Int) -> Area {
+  size = scene.game.size()
+  lot = side.column(at, size)
+  lot.standing(lot.width * 0.6, scene.levels.at(street.roof(at)) * storey_height(size))
+}
+
+fn draw_lot(pen: Pen, scene: Scene, street: Street, at: Int) {
+  walls = walls_of(scene, street, at)
+  spot = street.roof(at)
+  height = scene.game.marks.at(spot).value()
+  paint.fill(pen, walls.standing(walls.width + 8.0, 3.0), "#6572b3")
+  paint.building(pen, walls, height else 0, storey_height(scene.game.size()), at)
+  color = if scene.game.has_sign(spot) { paint.lamp } else { paint.paper }
+  paint.write(
+    pen,
+    height.map(it => "{it}") else "?",
+    walls.middle_x(),
+    side.bottom() + 16.0,
+    19.0,
+    color,
+  )
+  draw_caption(pen, street.crossing(at).short_title(), walls)
+}
+
+fn draw_caption(pen: Pen, text: Str, under: Area) {
+  paint.write(pen, text, under.middle_x(), side.bottom() + 37.0, 12.5, paint.muted)
+}
+
+fn draw_fog(pen: Pen, scene: Scene, street: Street) {
+  size = scene.game.size()
+  for (row, air) in street_layout.banks(street, size) {
+    if scene.game.marks.at(:fog(row)) is not :firm(_) {
+      paint.wisps(pen, air.standing(air.width, 150.0), scene.drift, row)
+    }
+
+    paint.fog_bank(pen, air, scene.levels.at(:fog(row)), storey_height(size), scene.drift)
+  }
+}
+
+// A beam runs from one end of the street to each roof that counts from there.
+fn draw_beams(pen: Pen, scene: Scene, street: Street, end: End, vista: Outlook) {
+  storey = storey_height(scene.game.size())
+  for at in vista.seen {
+    walls = walls_of(scene, street, at)
+    (from, to) = if end == :start {
+      (side.x - 6.0, walls.x)
+    } else {
+      (walls.right(), side.right() + 6.0)
+    }
+
+    beam = Area { x: from, y: walls.y + storey * 0.3 - 4.0, width: to - from, height: 8.0 }
+    paint.fill(pen, beam, "rgb(255 212 121 / 0.16)")
+    paint.fill(pen, Area { ..beam, y: beam.y + 3.0, height: 2.0 }, paint.lamp)
+    x = if end == :start { to } else { from }
+    paint.disc(pen, x, beam.middle_y(), 4.5, paint.lamp)
+  }
+}
+
+// Seen head on, each roof that counts shows above the one before it.
+fn draw_window(pen: Pen, scene: Scene, street: Street, end: End, vista: Outlook) {
+  pane = street_layout.window(end)
+  storey = storey_height(scene.game.size())
+  paint.sky(pen, pane, scene.dawn)
+  for rank, at in reverse vista.seen {
+    walls = pane.standing(62.0 - 7.0 * F64(rank), walls_of(scene, street, at).height)
+    paint.building(pen, walls, scene.game.marks.at(street.roof(at)).value() else 0, storey, at)
+  }
+
+  nearest = vista.seen.first() else (if end == :start { 0 } else { scene.game.size() - 1 })
+  paint.fog_bank(pen, pane, scene.levels.at(street.fog(nearest)), storey, scene.drift)
+  color = match vista.verdict {
+    :open => paint.paper
+    :met => paint.right
+    :missed => paint.wrong
+  }
+
+  paint.write(
+    pen,
+    "{vista.seen.size} of {vista.wanted}",
+    pane.middle_x(),
+    side.bottom() + 16.0,
+    19.0,
+    color,
+  )
+  draw_caption(pen, "from {outlook.side_name(street, end)}", pane)
+}

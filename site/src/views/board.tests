@@ -1,0 +1,45 @@
+import test_tabs { BrowserTab, css, wait }
+import ../player { color_name, open_game, press_all, selected }
+
+with test_tabs
+
+fn color(tab: BrowserTab, x: F64, y: F64) -> Text {
+  color_name(tab, css(".board canvas"), 740.0, x, y)
+}
+
+// In a city of four, lots are 132 wide and 136.5 apart, and a storey is 23 high.
+fn colors_across(tab: BrowserTab, row: Int, storeys_up: F64) -> List<Text> {
+  y = 218.5 + 136.5 * F64(row) - 23.0 * storeys_up
+  [119.5, 251.5, 383.5, 515.5].map(x => color(tab, x, y))
+}
+
+test "the board draws each mark, sign and verdict in its place" {
+  tab = open_game()
+  tab.set_reduced_motion(each(false, true))
+  press_all(tab, "1 right 2 right 4 right 3 right 1 down 0 down 3")
+  wait(1s)
+  expect colors_across(tab, 0, 3.6) == ["night", "night", "wall 4", "night"]
+  expect colors_across(tab, 0, 1.7) == ["night", "wall 2", "wall 4", "wall 3"]
+  expect colors_across(tab, 0, 0.8) == ["fog", "fog", "fog", "fog"]
+  expect colors_across(tab, 1, 0.8) == ["night", "wall 2", "night", "night"]
+  expect colors_across(tab, 2, 2.8)[0] == "fog" and colors_across(tab, 2, 3.7)[0] == "night"
+
+  // Birch & 2nd has a sign, which the player's 2 on Alder repeats. Their 3 repeats nothing.
+  expect color(tab, 264.0, 291.0) == "lamp" and color(tab, 264.0, 154.0) == "wrong"
+  expect color(tab, 528.0, 131.0) == "night"
+  expect color(tab, 28.0, 162.0) == "wrong" and color(tab, 622.0, 162.0) == "right"
+}
+
+test "a click lands on what's drawn under it, even on a phone" {
+  tab = open_game()
+  tab.resize(390, 800)
+  scale = tab.bounding_box(css(".board")).width / 740.0
+  for (x, y, spot) in [(278.0, 291.0, "Birch & 2nd"), (698.0, 600.0, "Fog on Dogwood")] {
+    tab.point_at(css(".board"), x * scale, y * scale)
+    tab.pointer_down()
+    tab.pointer_up()
+    expect selected(tab) == spot
+  }
+
+  expect not tab.overflows_horizontally(css("html"))
+}

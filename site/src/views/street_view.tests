@@ -1,0 +1,70 @@
+import test_tabs { BrowserTab, css, wait }
+import ../player { color_name, mark, open_game, press_all }
+
+with test_tabs
+
+// In a city of four, the lots' middles are at these points, and each storey is 49 high.
+const lot_middles = [128.0, 216.0, 304.0, 392.0]
+
+fn color(tab: BrowserTab, x: F64, storeys_up: F64) -> Text {
+  color_name(tab, css(".street canvas"), 520.0, x, 254.0 - 49.0 * storeys_up)
+}
+
+// Reads across the street, along the left edge of each building's wall.
+fn colors_across(tab: BrowserTab, storeys_up: F64) -> List<Text> {
+  lot_middles.map(x => color(tab, x - 24.0, storeys_up))
+}
+
+test "the view's words follow the marks, right or wrong" {
+  tab = open_game()
+  expect tab.texts(css(".street li"))
+    == ["From the west, your marks show no roofs.", "From the east, your marks show no roofs."]
+  press_all(tab, "1 right 2 right 4 right 3")
+  expect tab.texts(css(".street li")) == [
+    "From the west, your marks show the 1, 2 and 4.",
+    "From the east, your marks show the 3 and 4.",
+  ]
+  mark(tab, "Fog on Alder", 2)
+  expect tab.is_visible("From the west, your marks show the 4.")
+}
+
+test "a street is chosen by its count, by a second click, or by turning" {
+  tab = open_game()
+  tab.click("2nd Avenue from the south")
+  expect tab.texts(css(".street h2")) == ["2nd Avenue"]
+  expect tab.is_visible("From the north, your marks show the 2.")
+  tab.click("Cedar & 4th")
+  expect tab.texts(css(".street h2")) == ["4th Avenue"]
+  tab.click("Cedar & 4th")
+  expect tab.texts(css(".street h2")) == ["Cedar Boulevard"]
+  tab.click("Turn to 4th")
+  expect tab.texts(css(".street h2")) == ["4th Avenue"]
+  tab.press("t")
+  expect tab.texts(css(".street h2")) == ["Cedar Boulevard"]
+}
+
+test "a boulevard is drawn with its buildings, its fog, and a beam to each roof that counts" {
+  tab = open_game()
+  press_all(tab, "1 right 2 right 4 right 3 right 1")
+  wait(1s)
+  expect colors_across(tab, 3.4) == ["night", "night", "wall 4", "night"]
+  expect colors_across(tab, 2.4) == ["night", "night", "wall 4", "wall 3"]
+  expect colors_across(tab, 1.55) == ["night", "wall 2", "wall 4", "wall 3"]
+  expect colors_across(tab, 0.9) == ["fog", "fog", "fog", "fog"]
+  beam_heights = [0.7, 1.7, 2.7, 3.7]
+  expect beam_heights.map(up => color(tab, 90.0, up)) == ["fog", "lamp", "night", "lamp"]
+  expect beam_heights.map(up => color(tab, 430.0, up)) == ["fog", "night", "lamp", "lamp"]
+
+  // Head on, the third storey is the 4's from the west, and the 3's from the east.
+  expect color(tab, 14.0, 2.4) == "wall 4" and color(tab, 453.0, 2.4) == "wall 3"
+}
+
+test "an avenue is drawn from north to south, with each boulevard's own fog" {
+  tab = open_game()
+  mark(tab, "Fog on Alder", 3)
+  press_all(tab, "down 0 down 2 down 0")
+  tab.click("1st Avenue from the north")
+  wait(1s)
+  expect colors_across(tab, 2.88) == ["fog", "night", "night", "wall 3"]
+  expect colors_across(tab, 1.88) == ["fog", "night", "fog", "wall 3"]
+}
