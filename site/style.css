@@ -56,6 +56,15 @@ h1 span {
   font-style: italic;
 }
 
+.segmented { background: var(--panel); }
+.segmented [aria-pressed="true"] { background: #333e7a; }
+
+.stepper {
+  display: flex;
+  align-items: center;
+  white-space: nowrap;
+}
+
 main {
   display: grid;
   grid-template-columns: minmax(0, 1fr) minmax(20rem, 0.64fr);

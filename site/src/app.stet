@@ -3,12 +3,14 @@ import ./keyboard
 import ./session
 import ./views/board { Board }
 import ./views/keypad { Keypad }
+import ./views/picker { Picker }
 import ./views/street_view { StreetView }
 
 view Page() {
   <div class="page dark" on.keydown={keyboard.press(event)}>
     <header>
       <h1>"Skyline " <span>"in the Fog"</span></h1>
+      <Picker/>
     </header>
     <main>
       if session.current is some(game) {

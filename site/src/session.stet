@@ -1,10 +1,15 @@
 // The game that's being played, and everything that changes it.
+import router
+import storage
 import worker
 import extra/undo
 import ./rules/cursor { Cursor }
 import ./rules/game { Game, Mark }
 import ./rules/grid { Spot, Street }
-import ./rules/levels { PuzzleId }
+import ./rules/levels { Level, PuzzleId }
+import ./rules/progress { Progress }
+
+pub var puzzle_id = Progress {}.latest()
 
 // This is none while the puzzle is being made.
 pub var current: Game? = none
@@ -15,12 +20,38 @@ var history = undo.History<Game>.new()
 pub live can_undo = @history.can_undo()
 pub live can_redo = @history.can_redo()
 
+live saved = storage.slot("progress", Progress {}, on.outside_change: adopt_saved_marks())
+live requested_id = PuzzleId.from_code(router.query("puzzle") else "")
+
+// The address says which puzzle is open, so that Back works and any puzzle can be sent as a link.
 task load_puzzle {
-  id = PuzzleId { level: :haze, number: 1 }
+  restart on @requested_id
+
+  id = @requested_id else return router.replace("?puzzle={@saved.value.latest().code()}")
+  @puzzle_id = id
+  @current = none
+  @selection = Cursor {}
+  @history.clear()
+  @saved.change(progress => progress.note_opened(id))
 
   // If the worker can't be loaded, as when the connection has gone, the page does the work itself.
   puzzle = (await worker.run(() => id.puzzle())) else id.puzzle()
-  @current = Game(puzzle)
+  @current = Game.resume(puzzle, @saved.value.marks_for(id))
+}
+
+// Takes up another tab's marks on this puzzle. Undo would erase those, so its history goes.
+fn adopt_saved_marks() {
+  game = @current else return
+  theirs = Game.resume(game.puzzle, @saved.value.marks_for(@puzzle_id))
+  if theirs == game { return }
+  @history.clear()
+  @current = theirs
+}
+
+pub fn open(id: PuzzleId) { router.push("?puzzle={id.code()}") }
+
+pub fn open_level(level: Level) {
+  if level != @puzzle_id.level { open(@saved.value.latest_at(level)) }
 }
 
 pub fn pick(spot: Spot) { @selection = @selection.picked(spot) }
@@ -61,17 +92,21 @@ fn take_step(next: Game) {
   game = @current else return
   if next == game { return }
   @history.record(game)
-  show(next)
+  keep(next)
 }
 
 pub fn step_back() {
   var game = copy @current else return
-  if @history.undo(edit game) { show(game) }
+  if @history.undo(edit game) { keep(game) }
 }
 
 pub fn step_forward() {
   var game = copy @current else return
-  if @history.redo(edit game) { show(game) }
+  if @history.redo(edit game) { keep(game) }
 }
 
-fn show(game: Game) { @current = game }
+fn keep(game: Game) {
+  id = @puzzle_id
+  @current = game
+  @saved.change(progress => progress.note_game(id, game))
+}

@@ -24,6 +24,10 @@ pub fn PuzzleId.puzzle(self) -> Puzzle {
 
 pub fn PuzzleId.title(self) -> Text { "{@level.title} No. {@number}" }
 
+pub fn PuzzleId.stepped(self, by: i8) -> PuzzleId? {
+  PuzzleId { ..self, number: try Number.of(@number + by) }
+}
+
 // How a link or a saved game names the puzzle, such as "mist-12".
 pub fn PuzzleId.code(self) -> Text { "{@level.name}-{@number}" }
 

@@ -1,0 +1,64 @@
+import test_tabs { css, open_blank_tab, wait }
+import ./player { described, mark, open_game, press_all, selected, wait_for_board }
+
+with test_tabs
+
+test "marks outlast a reload" {
+  tab = open_game()
+  press_all(tab, "4 right p 1 3")
+  tab.reload()
+  wait_for_board(tab)
+  expect described(tab, "Alder & 1st") == "height 4"
+  expect described(tab, "Alder & 2nd") == "maybe 1 or 3"
+}
+
+test "each puzzle has its own address, marks and history" {
+  tab = open_game()
+  expect tab.address() == "/?puzzle=haze-1" and tab.is_disabled("Previous puzzle")
+  mark(tab, "Fog on Alder", 2)
+  tab.click("Next puzzle")
+  wait_for_board(tab)
+  expect tab.address() == "/?puzzle=haze-2" and tab.is_visible("No. 2")
+  expect described(tab, "Fog on Alder") == "unmarked" and tab.is_disabled("Undo")
+  tab.back()
+  wait_for_board(tab)
+  expect described(tab, "Fog on Alder") == "depth 2"
+}
+
+test "a level opens where it was left, with the selection inside its city" {
+  tab = open_game(address: "/?puzzle=mist-7")
+  tab.click("Elm & 5th")
+  tab.click("Haze 4×4")
+  wait_for_board(tab)
+  expect selected(tab) == "Alder & 1st"
+  tab.click("Murk 5×5")
+  tab.click("Mist 5×5")
+  expect tab.is_visible("No. 7")
+  tab.visit(each("/", "/?puzzle=smog-3"))
+  wait_for_board(tab)
+  expect tab.address() == "/?puzzle=mist-7"
+}
+
+test "two tabs on one puzzle share their marks, and neither undoes the other's" {
+  (first, second, elsewhere) = (open_game(), open_game(), open_game(address: "/?puzzle=haze-2"))
+  mark(first, "Alder & 1st", 1)
+  mark(second, "Fog on Cedar", 3)
+  mark(elsewhere, "Fog on Cedar", 0)
+  wait(200ms)
+  for tab in [first, second] {
+    expect described(tab, "Alder & 1st") == "height 1"
+    expect described(tab, "Fog on Cedar") == "depth 3"
+  }
+
+  expect first.is_disabled("Undo") and second.is_enabled("Undo")
+}
+
+test "the game can be played though its storage is damaged or full" {
+  tab = open_blank_tab()
+  tab.store(:local, "progress", each("?", `{"marks":{"haze-1":["blank"]},"recent":["x"]}`))
+  tab.set_storage_full(true)
+  tab.visit("/")
+  wait_for_board(tab)
+  press_all(tab, "1 right 4")
+  expect described(tab, "Alder & 1st") == "height 1" and described(tab, "Alder & 2nd") == "height 4"
+}
