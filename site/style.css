@@ -74,7 +74,8 @@ main {
 
 .beside {
   display: grid;
-  grid-template-columns: minmax(0, 1fr);
+  grid-template: auto auto 1fr / minmax(0, 1fr);
+  align-self: stretch;
   gap: 0.6rem;
 }
 
@@ -98,5 +99,5 @@ main {
   .page { padding: 0 0.5rem 1rem; }
   main { grid-template-columns: minmax(0, 1fr); gap: 0.5rem; }
   .panel { padding: 0.6rem; }
-  .street { order: 1; }
+  .keypad { order: -1; }
 }

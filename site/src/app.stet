@@ -1,6 +1,7 @@
 // Skyline in the Fog: a skyline puzzle in which the depth of the fog is one of the unknowns.
 import ./keyboard
 import ./session
+import ./views/advice { Advice }
 import ./views/board { Board }
 import ./views/keypad { Keypad }
 import ./views/picker { Picker }
@@ -18,6 +19,7 @@ view Page() {
         <div class="beside">
           <StreetView game={game}/>
           <Keypad game={game}/>
+          <Advice game={game}/>
         </div>
       } else {
         <p class="loading" role="status">"The fog is rolling in…"</p>

@@ -3,12 +3,13 @@ import widgets/shortcuts { Command }
 import ./session
 import ./views/board
 
-pub type Action = enter(Int) | move(down: i8, east: i8) | turn | pencil | erase | undo | redo
+pub type Action = enter(Int) | move(down: i8, east: i8) | turn | pencil | erase | hint | undo | redo
 
 pub const listed_commands: List<Command<Action>> = [
   Command { id: :turn, label: "Turn to the cross street", keys: "t" },
   Command { id: :pencil, label: "Pencil on or off", keys: "p" },
   Command { id: :erase, label: "Erase", keys: "backspace" },
+  Command { id: :hint, label: "Hint", keys: "h" },
   Command { id: :undo, label: "Undo", keys: "mod+z" },
   Command { id: :redo, label: "Redo", keys: "mod+shift+z" },
 ]
@@ -34,6 +35,7 @@ pub fn press(event: KeyEvent) {
     :turn => session.turn_to(session.selection.cross_street())
     :pencil => session.toggle_pencil()
     :erase => session.erase()
+    :hint => session.ask_for_hint()
     :undo => session.step_back()
     :redo => session.step_forward()
   }

@@ -6,6 +6,7 @@ import extra/undo
 import ./rules/cursor { Cursor }
 import ./rules/game { Game, Mark }
 import ./rules/grid { Spot, Street }
+import ./rules/hints { Hint, next_hint }
 import ./rules/levels { Level, PuzzleId }
 import ./rules/progress { Progress }
 
@@ -15,8 +16,10 @@ pub var puzzle_id = Progress {}.latest()
 pub var current: Game? = none
 pub var selection = Cursor {}
 pub var is_pencil = false
+pub var hint: Hint? = none
 var history = undo.History<Game>.new()
 
+pub live solved_count = @saved.value.solved.size
 pub live can_undo = @history.can_undo()
 pub live can_redo = @history.can_redo()
 
@@ -29,14 +32,14 @@ task load_puzzle {
 
   id = @requested_id else return router.replace("?puzzle={@saved.value.latest().code()}")
   @puzzle_id = id
-  @current = none
+  show(none)
   @selection = Cursor {}
   @history.clear()
   @saved.change(progress => progress.note_opened(id))
 
   // If the worker can't be loaded, as when the connection has gone, the page does the work itself.
   puzzle = (await worker.run(() => id.puzzle())) else id.puzzle()
-  @current = Game.resume(puzzle, @saved.value.marks_for(id))
+  show(Game.resume(puzzle, @saved.value.marks_for(id)))
 }
 
 // Takes up another tab's marks on this puzzle. Undo would erase those, so its history goes.
@@ -45,7 +48,7 @@ fn adopt_saved_marks() {
   theirs = Game.resume(game.puzzle, @saved.value.marks_for(@puzzle_id))
   if theirs == game { return }
   @history.clear()
-  @current = theirs
+  show(theirs)
 }
 
 pub fn open(id: PuzzleId) { router.push("?puzzle={id.code()}") }
@@ -74,6 +77,17 @@ pub fn enter(value: Int) {
 }
 
 pub fn erase() { make_marks([(@selection.spot, :blank)]) }
+
+pub fn ask_for_hint() {
+  found = next_hint(@current else return) else return
+  @selection = Cursor { spot: found.marks[0].0 }.turned_to(found.street)
+  @hint = found
+}
+
+pub fn take_hint() {
+  found = @hint else return
+  make_marks(found.marks)
+}
 
 // A solved puzzle takes no marks, so that a stray key can't spoil it.
 fn make_marks(marks: [(Spot, Mark)]) {
@@ -107,6 +121,12 @@ pub fn step_forward() {
 
 fn keep(game: Game) {
   id = @puzzle_id
-  @current = game
+  show(game)
   @saved.change(progress => progress.note_game(id, game))
+}
+
+// A hint is about the marks that it was found from, so it goes when they change.
+fn show(game: Game?) {
+  @current = game
+  @hint = none
 }

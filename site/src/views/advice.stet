@@ -1,0 +1,64 @@
+// Says how the game stands, and gives hints.
+import icons { Icon }
+import ../rules/game { Game }
+import ../rules/hints { Hint }
+import ../session
+
+pub view Advice(game: Game) {
+  <section class="panel advice" class.won={game.is_won()} aria-label="Advice" tabindex="-1">
+    <div role="status">
+      if game.is_won() {
+        <h2>"Good morning!"</h2>
+        <p>
+          "You found every roof and every bank of fog. That makes {session.solved_count.with_noun("city", "cities")} solved."
+        </p>
+      } else if session.hint is some(hint) {
+        <Reasoning hint={hint}/>
+      } else {
+        <p class="remaining">{remaining(game)}</p>
+        <p>
+          "Every row and column holds each height once. An edge number counts the roofs seen from there: "
+          "those that top both their own row's fog and all nearer roofs."
+        </p>
+      }
+    </div>
+    if not game.is_won() {
+      <button
+        on.click={if session.hint is none { session.ask_for_hint() } else { session.take_hint() }}
+      >
+        <Icon name={icons.lightbulb}/>{hint_label(session.hint)}
+      </button>
+    } else if session.puzzle_id.stepped(1) is some(next) {
+      <button on.click={session.open(next)}>
+        "Play {next.title()}"<Icon name={icons.arrow_right}/>
+      </button>
+    }
+  </section>
+}
+
+view Reasoning(hint: Hint) {
+  <p class="hint">{hint.words}</p>
+  if not hint.orders.is_empty() {
+    <ul>
+      for at, order in hint.orders key at {
+        <li>{order.map(height => "{height}").join(" ")}</li>
+      }
+    </ul>
+  }
+}
+
+fn hint_label(hint: Hint?) -> Str {
+  shown = hint else return "Hint"
+  if shown.marks[0].1 == :blank { "Erase it" } else { "Mark it" }
+}
+
+fn remaining(game: Game) -> Text {
+  open = game.open_spots()
+  if open.is_empty() {
+    return "Everything is marked, but what's in red breaks a rule."
+  }
+
+  depths = open.count(spot => spot is :fog(_))
+  heights = open.size - depths
+  "{heights.with_noun("height", "heights")} and {depths.with_noun("fog depth", "fog depths")} to find"
+}
