@@ -1,4 +1,5 @@
 // Skyline in the Fog: a skyline puzzle in which the depth of the fog is one of the unknowns.
+import widgets/tooltips
 import ./keyboard
 import ./session
 import ./views/advice { Advice }
@@ -14,10 +15,10 @@ view Page() {
       <Picker/>
     </header>
     <main>
-      if session.current is some(game) {
-        <Board game={game}/>
+      if session.current is some(game) and session.pictured is some(pictured) {
+        <Board game={pictured}/>
         <div class="beside">
-          <StreetView game={game}/>
+          <StreetView game={pictured} has_grips={not game.is_won()}/>
           <Keypad game={game}/>
           <Advice game={game}/>
         </div>
@@ -25,5 +26,6 @@ view Page() {
         <p class="loading" role="status">"The fog is rolling in…"</p>
       }
     </main>
+    <tooltips.Tooltips/>
   </div>
 }

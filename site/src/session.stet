@@ -10,6 +10,9 @@ import ./rules/hints { Hint, next_hint }
 import ./rules/levels { Level, PuzzleId }
 import ./rules/progress { Progress }
 
+// A bank of fog that a pointer is holding. Its mark isn't made until it's let go.
+data HeldFog { pointer: Int, row: Int, mark: Mark }
+
 pub var puzzle_id = Progress {}.latest()
 
 // This is none while the puzzle is being made.
@@ -17,8 +20,11 @@ pub var current: Game? = none
 pub var selection = Cursor {}
 pub var is_pencil = false
 pub var hint: Hint? = none
+var held_fog: HeldFog? = none
 var history = undo.History<Game>.new()
 
+// The game as it's drawn, which includes any fog that's being held.
+pub live pictured = @current.map(game => with_held_fog(game))
 pub live solved_count = @saved.value.solved.size
 pub live can_undo = @history.can_undo()
 pub live can_redo = @history.can_redo()
@@ -33,7 +39,7 @@ task load_puzzle {
   id = @requested_id else return router.replace("?puzzle={@saved.value.latest().code()}")
   @puzzle_id = id
   show(none)
-  @selection = Cursor {}
+  select(Cursor {})
   @history.clear()
   @saved.change(progress => progress.note_opened(id))
 
@@ -57,13 +63,19 @@ pub fn open_level(level: Level) {
   if level != @puzzle_id.level { open(@saved.value.latest_at(level)) }
 }
 
-pub fn pick(spot: Spot) { @selection = @selection.picked(spot) }
+pub fn pick(spot: Spot) { select(@selection.picked(spot)) }
 
-pub fn turn_to(street: Street) { @selection = @selection.turned_to(street) }
+pub fn turn_to(street: Street) { select(@selection.turned_to(street)) }
 
 pub fn move_selection(down: i8, east: i8) {
   game = @current else return
-  @selection = @selection.moved(down, east, game.size())
+  select(@selection.moved(down, east, game.size()))
+}
+
+// Another street may have no grip for the fog that's held, so this drops it.
+fn select(cursor: Cursor) {
+  @selection = cursor
+  @held_fog = none
 }
 
 pub fn toggle_pencil() { @is_pencil = not @is_pencil }
@@ -78,9 +90,32 @@ pub fn enter(value: Int) {
 
 pub fn erase() { make_marks([(@selection.spot, :blank)]) }
 
+pub fn grab_fog(pointer: Int, row: Int) {
+  game = @current else return
+  @held_fog = HeldFog { pointer, row, mark: game.marks.at(:fog(row)) }
+}
+
+pub fn drag_fog(pointer: Int, depth: Int) {
+  if edit @held_fog is some(held) and held.pointer == pointer { held.mark = :firm(depth) }
+}
+
+pub fn release_fog(pointer: Int) {
+  held = @held_fog else return
+  if held.pointer != pointer { return }
+  @held_fog = none
+  make_marks([(:fog(held.row), held.mark)])
+}
+
+pub fn cancel_drag() { @held_fog = none }
+
+fn with_held_fog(take game: Game) -> Game {
+  if @held_fog is some(held) { game.mark(:fog(held.row), held.mark) }
+  game
+}
+
 pub fn ask_for_hint() {
   found = next_hint(@current else return) else return
-  @selection = Cursor { spot: found.marks[0].0 }.turned_to(found.street)
+  select(Cursor { spot: found.marks[0].0 }.turned_to(found.street))
   @hint = found
 }
 
@@ -125,8 +160,9 @@ fn keep(game: Game) {
   @saved.change(progress => progress.note_game(id, game))
 }
 
-// A hint is about the marks that it was found from, so it goes when they change.
+// A hint or a drag is about the marks that it began from, so it goes when they change.
 fn show(game: Game?) {
   @current = game
   @hint = none
+  @held_fog = none
 }

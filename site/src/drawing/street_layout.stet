@@ -10,6 +10,9 @@ pub const side = Area { x: 84.0, y: 0.0, width: 352.0, height: 254.0 }
 const window_width = 78.0
 const tallest_height = 196.0
 
+// A grip floats on the fog, which laps this much of a storey over the roofs that it hides.
+const grip_lift = 0.25
+
 pub fn window(end: End) -> Area {
   Area {
     ..side,
@@ -26,4 +29,13 @@ pub fn banks(street: Street, size: Int) -> List<(Int, Area)> {
     :boulevard(row) => [(row, side)]
     :avenue(_) => List.filled_by(size, row => (row, side.column(row, size)))
   }
+}
+
+// The depth of fog whose surface is nearest to this height in the frame.
+pub fn depth_at(y: F64, size: Int) -> Int {
+  ((side.bottom() - y) / storey_height(size) - grip_lift).round().to_int_clamped(0, size - 1)
+}
+
+pub fn grip_y(depth: Int, size: Int) -> F64 {
+  side.bottom() - (F64(depth) + grip_lift) * storey_height(size)
 }

@@ -15,7 +15,7 @@ pub fn animate(canvas: HTMLCanvasElement, frame: Area, draw: fn(Pen, Scene)) {
   var last_time = 0.0
   loop {
     now = (await Window.next_frame()) / 1000.0
-    var next = Scene(session.current else continue, session.selection)
+    var next = Scene(session.pictured else continue, session.selection)
     if not Window.matches_media("(prefers-reduced-motion: reduce)") {
       next.drift = (now * drift_steps_per_second).floor() / drift_steps_per_second
       if shown is some(earlier) { next.ease_from(earlier, now - last_time) }

@@ -33,3 +33,30 @@ ul {
 }
 
 li { margin: 0; }
+
+.grip {
+  position: absolute;
+  display: flex;
+  align-items: center;
+  padding: 0.05rem 0.15rem 0.05rem 0.4rem;
+  border-radius: 1rem;
+  background: var(--paper);
+  box-shadow: 0 1px 5px rgb(11 16 38 / 0.7);
+  color: var(--night);
+  font-size: 0.8rem;
+  font-weight: 600;
+  translate: -50% -50%;
+  cursor: ns-resize;
+  touch-action: none;
+}
+
+/* This gives a finger more to aim at. */
+.grip::before {
+  position: absolute;
+  inset: -0.6rem -0.25rem;
+  content: "";
+}
+
+@media (prefers-reduced-motion: no-preference) {
+  .grip { transition: top 0.15s ease-out; }
+}

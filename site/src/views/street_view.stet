@@ -1,7 +1,7 @@
 // The selected street, as a picture and in words.
 import browser
 import icons { Icon }
-import ../drawing/street_layout
+import ../drawing/street_layout { frame }
 import ../drawing/street_picture
 import ../rules/game { Game }
 import ../rules/grid { Street }
@@ -10,7 +10,7 @@ import ../rules/wording
 import ../session
 import ./stage
 
-pub view StreetView(game: Game) {
+pub view StreetView(game: Game, has_grips: Bool) {
   live street = session.selection.street()
   live crossing = session.selection.cross_street()
 
@@ -21,16 +21,44 @@ pub view StreetView(game: Game) {
         <Icon name={icons.corner_down_right}/>"Turn to {@crossing.short_title()}"
       </button>
     </header>
-    <div class="picture">
+    <div
+      class="picture"
+      on.pointermove={
+        y = event.y / event.height * frame.height
+        session.drag_fog(event.id, street_layout.depth_at(y, game.size()))
+      }
+      on.pointerup={session.release_fog(event.id)}
+      on.pointercancel={session.cancel_drag()}
+    >
       <canvas
         aria-hidden="true"
-        on.mount={await stage.animate(element, street_layout.frame, street_picture.draw)}
+        on.mount={await stage.animate(element, frame, street_picture.draw)}
       ></canvas>
+      if has_grips { <Grips game={game} street={@street}/> }
     </div>
     <ul>
       for end in End.all { <li>{describe(game, @street, end)}</li> }
     </ul>
   </section>
+}
+
+// Each bank has a grip to drag it up and down by. The keypad does the same job for the keyboard.
+view Grips(game: Game, street: Street) {
+  for (row, air) in street_layout.banks(street, game.size()) key row {
+    depth = game.marks.at(:fog(row)).value()
+    <span
+      class="grip"
+      aria-hidden="true"
+      data-tip="Drag to raise or lower the fog"
+      style.left="{100.0 * (air.x + 4.0) / frame.width}%"
+      style.top="{100.0 * street_layout.grip_y(depth else 0, game.size()) / frame.height}%"
+      on.pointerdown={if event.button == 0 { session.grab_fog(event.id, row) }}
+      // With this, the grip follows the pointer even outside the picture.
+      on.pointermove={}
+    >
+      {depth.map(it => "{it}") else "?"}<Icon name={icons.chevrons_up_down}/>
+    </span>
+  }
 }
 
 fn describe(game: Game, street: Street, end: End) -> Text {

@@ -1,5 +1,5 @@
 import test_tabs { BrowserTab, css, wait }
-import ../player { color_name, mark, open_game, press_all }
+import ../player { color_name, described, mark, open_game, press_all }
 
 with test_tabs
 
@@ -67,4 +67,43 @@ test "an avenue is drawn from north to south, with each boulevard's own fog" {
   wait(1s)
   expect colors_across(tab, 2.88) == ["fog", "night", "night", "wall 3"]
   expect colors_across(tab, 1.88) == ["fog", "night", "fog", "wall 3"]
+}
+
+// Where a depth of fog is in the picture, in pixels from its top.
+fn depth_y(tab: BrowserTab, depth: F64) -> F64 {
+  (254.0 - 49.0 * depth) * tab.bounding_box(css(".picture")).height / 300.0
+}
+
+test "the view follows a drag of the fog, which is one step when it's let go" {
+  tab = open_game()
+  tab.click("Birch Boulevard from the west")
+  tab.hover(css(".grip"))
+  tab.pointer_down()
+  tab.point_at(css(".picture"), 90.0, depth_y(tab, 1.0))
+  expect tab.is_visible("From the west, your marks show the 2.")
+  tab.point_at(css(".picture"), 90.0, depth_y(tab, 2.0))
+  expect tab.is_visible("From the west, your marks show no roofs.")
+  tab.point_at(css(".picture"), 90.0, -40.0)
+  tab.pointer_up()
+  expect described(tab, "Fog on Birch") == "depth 3"
+  tab.click("Undo")
+  expect described(tab, "Fog on Birch") == "unmarked" and tab.is_disabled("Undo")
+}
+
+test "a drag that's interrupted leaves no mark" {
+  tab = open_game()
+  mark(tab, "Fog on Cedar", 1)
+  tab.press("t")
+  expect tab.texts(css(".grip")) == ["?", "?", "1", "?"]
+  tab.finger_down(css(".grip", text: "1"), 8.0, 8.0)
+  tab.finger_move(css(".picture"), 230.0, depth_y(tab, 3.0))
+  expect described(tab, "Fog on Cedar") == "depth 3"
+  if each(true, false) {
+    tab.cancel_touch()
+  } else {
+    tab.press("t")
+    tab.finger_up()
+  }
+
+  expect described(tab, "Fog on Cedar") == "depth 1"
 }
