@@ -15,8 +15,9 @@
   --font-sans: "Avenir Next", "Segoe UI", Helvetica, Arial, sans-serif;
   --font-heading: "Iowan Old Style", Palatino, Georgia, "Times New Roman", serif;
 
-  /* This is the shape of `board` in src/drawing/layout.stet. */
+  /* These are the shapes of the pictures, as src/drawing lays them out. */
   --board-shape: 740 / 700;
+  --street-shape: 520 / 300;
   --board-width: clamp(28rem, (100dvh - 6rem) * var(--board-shape), 58rem);
 }
 
@@ -98,6 +99,9 @@ main {
 @media (max-width: 760px) {
   .page { padding: 0 0.5rem 1rem; }
   main { grid-template-columns: minmax(0, 1fr); gap: 0.5rem; }
+  .page > header { gap: 0.25rem; }
+  .page > header .segmented { order: 1; width: 100%; }
+  .segmented button { flex: 1 1 auto; padding-inline: 0.2rem; font-size: 0.8rem; }
   .panel { padding: 0.6rem; }
   .keypad { order: -1; }
 }

@@ -1,18 +1,25 @@
 // Skyline in the Fog: a skyline puzzle in which the depth of the fog is one of the unknowns.
+import icons { Icon }
 import widgets/tooltips
 import ./keyboard
 import ./session
 import ./views/advice { Advice }
 import ./views/board { Board }
+import ./views/help { Help }
 import ./views/keypad { Keypad }
 import ./views/picker { Picker }
 import ./views/street_view { StreetView }
 
 view Page() {
+  var shows_help = false
+
   <div class="page dark" on.keydown={keyboard.press(event)}>
     <header>
       <h1>"Skyline " <span>"in the Fog"</span></h1>
       <Picker/>
+      <button class="ghost" aria-label="How to play" on.click={@shows_help = true}>
+        <Icon name={icons.circle_question_mark}/><span class="wide-only">"How to play"</span>
+      </button>
     </header>
     <main>
       if session.current is some(game) and session.pictured is some(pictured) {
@@ -26,6 +33,7 @@ view Page() {
         <p class="loading" role="status">"The fog is rolling in…"</p>
       }
     </main>
+    if @shows_help { <Help on.close={@shows_help = false}/> }
     <tooltips.Tooltips/>
   </div>
 }

@@ -14,7 +14,7 @@ pub view Board(game: Game) {
   <div class="board" role="group" aria-label="The city">
     <canvas
       aria-hidden="true"
-      on.mount={await stage.animate(element, layout.board, board_picture.draw)}
+      on.mount={await stage.animate(element, layout.board, stage.game_scene, board_picture.draw)}
     ></canvas>
     for spot in grid.spots(game.size()) key spot_id(spot) {
       <Target

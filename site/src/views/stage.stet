@@ -8,14 +8,21 @@ import ../session
 // The fog drifts so slowly that this is smooth enough, and a frame with no change isn't drawn.
 const drift_steps_per_second = 20.0
 
+pub fn game_scene() -> Scene? { Scene(try session.pictured, session.selection) }
+
 // Draws each frame, in the coordinates of `frame`, for as long as the canvas is on the page.
-pub fn animate(canvas: HTMLCanvasElement, frame: Area, draw: fn(Pen, Scene)) {
+pub fn animate(
+  canvas: HTMLCanvasElement,
+  frame: Area,
+  scene_now: fn() -> Scene?,
+  draw: fn(Pen, Scene),
+) {
   pen = canvas.get_context("2d") else return
   var shown: Scene? = none
   var last_time = 0.0
   loop {
     now = (await Window.next_frame()) / 1000.0
-    var next = Scene(session.pictured else continue, session.selection)
+    var next = scene_now() else continue
     if not Window.matches_media("(prefers-reduced-motion: reduce)") {
       next.drift = (now * drift_steps_per_second).floor() / drift_steps_per_second
       if shown is some(earlier) { next.ease_from(earlier, now - last_time) }

@@ -16,11 +16,10 @@ h2 {
   user-select: none;
 }
 
-/* This is the shape of `frame` in drawing/street_layout.stet. */
 canvas {
   display: block;
   width: 100%;
-  aspect-ratio: 520 / 300;
+  aspect-ratio: var(--street-shape);
   border-radius: 10px 10px 0 0;
 }
 

@@ -32,7 +32,7 @@ pub view StreetView(game: Game, has_grips: Bool) {
     >
       <canvas
         aria-hidden="true"
-        on.mount={await stage.animate(element, frame, street_picture.draw)}
+        on.mount={await stage.animate(element, frame, stage.game_scene, street_picture.draw)}
       ></canvas>
       if has_grips { <Grips game={game} street={@street}/> }
     </div>

@@ -1,0 +1,33 @@
+import test_tabs { css, wait }
+import ../player { color_name, described, open_game }
+
+with test_tabs
+
+test "the example counts its roofs at each depth, and only one depth fits" {
+  tab = open_game()
+  tab.click("How to play")
+  said = ["0", "1", "2", "3", "4"].flat_map(depth => {
+    tab.type("Depth of the fog", depth)
+    tab.texts(css(".practice p"))
+  })
+
+  expect said == [
+    "At depth 0, it's 4 from the west and 2 from the east.",
+    "At depth 1, it's 3 from the west and 2 from the east.",
+    "At depth 2, it's 2 from the west and 2 from the east. That's it!",
+    "At depth 3, it's 1 from the west and 2 from the east.",
+    "At depth 4, it's 1 from the west and 1 from the east.",
+  ]
+  wait(1s)
+  expect color_name(tab, css(".practice canvas"), 520.0, 120.0, 105.0) == "fog"
+}
+
+test "keys don't reach the board while the help is open" {
+  tab = open_game()
+  tab.click("How to play")
+  tab.press("1")
+  tab.press("escape")
+  expect described(tab, "Alder & 1st") == "unmarked"
+  tab.press("1")
+  expect described(tab, "Alder & 1st") == "height 1"
+}
