@@ -54,7 +54,7 @@ fn draw_boulevard(pen: Pen, scene: Scene, row: Int) {
   for column in 0..size {
     spot = Spot.roof(row, column)
     walls = walls_of(scene, spot)
-    paint.fill(pen, walls.standing(walls.width + 10.0, 3.0), "#6572b3")
+    paint.fill(pen, walls.standing(walls.width + 10.0, 3.0), paint.curb)
     paint.building(
       pen,
       walls,
@@ -68,7 +68,7 @@ fn draw_boulevard(pen: Pen, scene: Scene, row: Int) {
   paint.fill(pen, gauge, "#1d2550", radius: 4.0)
   for depth in 1..size {
     tick = Area { ..gauge, y: gauge.bottom() - F64(depth) * storey, width: 7.0, height: 1.5 }
-    paint.fill(pen, tick, "#6572b3")
+    paint.fill(pen, tick, paint.curb)
   }
 
   street_air = above_road(layout.city.row(row, size))
@@ -97,7 +97,7 @@ fn draw_mark(pen: Pen, scene: Scene, spot: Spot) {
   match (scene.game.marks.at(spot), spot) {
     (:blank, :roof(_, _)) => {}
     (:blank, :fog(_)) => paint.write(pen, "?", area.middle_x(), area.middle_y(), 26.0, paint.muted)
-    (:pencil(values), _) => draw_pencil(pen, area, values, if spot is :fog(_) { 2 } else { 3 })
+    (:pencil(values), _) => draw_pencil(pen, scene, spot, values)
     (:firm(height), :roof(_, _)) => draw_height(pen, scene, spot, height)
     (:firm(depth), :fog(_)) =>
       draw_plate(pen, area.middle_x(), area.middle_y(), depth, paint.ink, paint.paper)
@@ -133,14 +133,20 @@ fn draw_plate(pen: Pen, x: F64, y: F64, number: Int, background: Str, color: Str
   paint.write(pen, "{number}", x, y, 25.0, color)
 }
 
-fn draw_pencil(pen: Pen, area: Area, values: [Int], per_line: Int) {
-  lines = values.chunks(per_line).list()
+// A height that's used elsewhere is struck out, but kept, in case that other mark is wrong.
+fn draw_pencil(pen: Pen, scene: Scene, spot: Spot, values: [Int]) {
+  area = above_road(spot_area(spot, scene.game.size()))
+  lines = values.chunks(if spot is :fog(_) or values.size == 4 { 2 } else { 3 }).list()
   for down, line in lines {
     y = area.middle_y() + 3.0 + 24.0 * (F64(down) - F64(lines.size - 1) / 2.0)
     for across, value in line {
       x = area.middle_x() + 25.0 * (F64(across) - F64(line.size - 1) / 2.0)
       paint.disc(pen, x, y, 12.0, "#1d2550")
-      paint.write(pen, "{value}", x, y, 18.0, "#b9c6ff")
+      is_used = scene.game.is_used(spot, value)
+      paint.write(pen, "{value}", x, y, 18.0, if is_used { paint.curb } else { paint.pencil })
+      if is_used {
+        paint.fill(pen, Area { x: x - 9.0, y: y - 1.0, width: 18.0, height: 2.0 }, paint.wrong)
+      }
     }
   }
 }

@@ -8,6 +8,8 @@ pub type Pen = CanvasRenderingContext2D
 pub const ink = "#0b1026"
 pub const paper = "#f3f5ff"
 pub const muted = "#a3add6"
+pub const curb = "#6572b3"
+pub const pencil = "#b9c6ff"
 pub const lamp = "#ffd479"
 pub const right = "#6fe0ae"
 pub const wrong = "#ff6b7a"

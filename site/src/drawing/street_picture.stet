@@ -1,6 +1,6 @@
 // Draws the selected street as the player has marked it, and what's seen from each of its ends.
 import browser
-import ../rules/grid { Street }
+import ../rules/grid { Spot, Street }
 import ../rules/outlook { End, Outlook }
 import ./layout { Area }
 import ./paint { Pen }
@@ -48,8 +48,9 @@ fn draw_lot(pen: Pen, scene: Scene, street: Street, at: Int) {
   walls = walls_of(scene, street, at)
   spot = street.roof(at)
   height = scene.game.marks.at(spot).value()
-  paint.fill(pen, walls.standing(walls.width + 8.0, 3.0), "#6572b3")
+  paint.fill(pen, walls.standing(walls.width + 8.0, 3.0), paint.curb)
   paint.building(pen, walls, height else 0, storey_height(scene.game.size()), at)
+  draw_pencil(pen, scene, spot, walls)
   color = if scene.game.has_sign(spot) { paint.lamp } else { paint.paper }
   paint.write(
     pen,
@@ -60,6 +61,16 @@ fn draw_lot(pen: Pen, scene: Scene, street: Street, at: Int) {
     color,
   )
   draw_caption(pen, street.crossing(at).short_title(), walls)
+}
+
+// Each height that's penciled in is a faint building.
+fn draw_pencil(pen: Pen, scene: Scene, spot: Spot, lot: Area) {
+  :pencil(heights) = scene.game.marks.at(spot) else return
+  for height in heights.filter(it => not scene.game.is_used(spot, it)) {
+    walls = lot.standing(lot.width, F64(height) * storey_height(scene.game.size()))
+    paint.fill(pen, walls, paint.mist(0.06))
+    paint.fill(pen, Area { ..walls, height: 2.0 }, paint.pencil)
+  }
 }
 
 fn draw_caption(pen: Pen, text: Str, under: Area) {

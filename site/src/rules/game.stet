@@ -107,6 +107,12 @@ pub fn Game.is_repeated(self, spot: Spot) -> Bool {
     or @marks.roofs_on(:avenue(column)).count(mark => mark.value() == height) > 1
 }
 
+// Whether a firm mark in a building's row or column has used this height.
+pub fn Game.is_used(self, spot: Spot, height: Int) -> Bool {
+  :roof(row, column) = spot else return false
+  (@marks.roofs_on(:boulevard(row)) + @marks.roofs_on(:avenue(column))).has(:firm(height))
+}
+
 // The spots that have no firm mark yet.
 pub fn Game.open_spots(self) -> List<Spot> {
   grid.spots(@size()).filter(spot => @marks.at(spot).value() is none)

@@ -42,9 +42,7 @@ fn options_at(game: Game, spot: Spot) -> Options {
   mark = game.marks.at(spot)
   if mark is :firm(value) { return [value] }
   options = spot.values(game.size()).filter(value => mark == :blank or mark.has(value))
-  :roof(row, column) = spot else return options
-  neighbors = game.marks.roofs_on(:boulevard(row)) + game.marks.roofs_on(:avenue(column))
-  options.filter(height => not neighbors.has(:firm(height)))
+  options.filter(value => not game.is_used(spot, value))
 }
 
 fn last_option(game: Game, known: Knowledge) -> Hint? {

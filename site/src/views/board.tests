@@ -43,3 +43,13 @@ test "a click lands on what's drawn under it, even on a phone" {
 
   expect not tab.overflows_horizontally(css("html"))
 }
+
+test "a pencil mark is struck out for as long as its height is used" {
+  tab = open_game()
+  press_all(tab, "p 1 p right 1")
+  wait(400ms)
+  expect color(tab, 139.0, 159.2) == "wrong"
+  tab.press("backspace")
+  wait(400ms)
+  expect color(tab, 139.0, 159.2) == "night"
+}

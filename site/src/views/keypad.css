@@ -47,3 +47,8 @@ button { touch-action: manipulation; }
   background: var(--paper);
   color: var(--night);
 }
+
+.keypad .unsure button[aria-pressed="true"] {
+  background: #4b58a8;
+  color: var(--paper);
+}

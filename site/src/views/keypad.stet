@@ -11,7 +11,7 @@ pub view Keypad(game: Game) {
 
   <section class="panel keypad" aria-label="Marks">
     <p class="prompt">{prompt(game, @spot)}</p>
-    <div class="numbers" class.pencil={session.is_pencil}>
+    <div class="numbers" class.pencil={session.is_pencil} class.unsure={@mark is :pencil(_)}>
       for number in @spot.values(game.size()) {
         <button
           aria-pressed={@mark.has(number)}
