@@ -5,6 +5,7 @@ import ../rules/outlook { End }
 import ./layout { Area, above_road, spot_area }
 import ./paint { Pen }
 import ./scene { Scene }
+import ./weather
 
 pub fn draw(pen: Pen, scene: Scene) {
   size = scene.game.size()
@@ -36,7 +37,7 @@ fn draw_backdrop(pen: Pen, scene: Scene, row: Int) {
   strip = layout.city.row(row, scene.game.size())
   air = above_road(strip)
   paint.fill(pen, strip, paint.ink)
-  paint.sky(pen, air, scene.dawn)
+  weather.sky(pen, air, scene.dawn)
   for column in 1..scene.game.size() {
     edge = Area { ..air.column(column, scene.game.size()), width: 1.5 }
     paint.fill(pen, edge, paint.mist(0.13 * (1.0 - scene.dawn)))
@@ -73,11 +74,11 @@ fn draw_boulevard(pen: Pen, scene: Scene, row: Int) {
 
   street_air = above_road(layout.city.row(row, size))
   if scene.game.marks.at(:fog(row)) is not :firm(_) {
-    paint.wisps(pen, street_air, scene.drift, row)
+    weather.wisps(pen, street_air, scene.drift, row)
   }
 
   for air in [street_air, gauge] {
-    paint.fog_bank(pen, air, scene.levels.at(:fog(row)), storey, scene.drift + 9.0 * F64(row))
+    weather.fog_bank(pen, air, scene.levels.at(:fog(row)), storey, scene.drift + 9.0 * F64(row))
   }
 }
 

@@ -55,21 +55,6 @@ pub fn write(pen: Pen, text: Str, x: F64, y: F64, size: F64, color: Str) {
   pen.fill_text(text, x, y + size * 0.35)
 }
 
-fn wash(pen: Pen, area: Area, top: Str, bottom: Str) {
-  gradient = pen.create_linear_gradient(0, area.y, 0, area.bottom())
-  gradient.add_color_stop(0, top)
-  gradient.add_color_stop(1, bottom)
-  pen.fill_style = gradient
-  pen.fill_rect(area.x, area.y, area.width, area.height)
-}
-
-pub fn sky(pen: Pen, area: Area, dawn: F64) {
-  wash(pen, area, "#161e47", "#2c3569")
-  if dawn > 0.0 {
-    wash(pen, area, "rgb(66 74 142 / {dawn})", "rgb(255 184 140 / {dawn})")
-  }
-}
-
 // Draws a building of this height. While it's rising or sinking, `walls` may be taller or shorter.
 pub fn building(pen: Pen, walls: Area, height: Int, storey: F64, seed: Int) {
   if walls.height < 1.0 { return }
@@ -95,54 +80,6 @@ fn windows(pen: Pen, floor: Area, seed: Int) {
     bay = floor.column(at, 3)
     pane = Area { ..bay.standing(bay.width * 0.52, bay.height * 0.5), y: bay.y + bay.height * 0.25 }
     fill(pen, pane, if scatter(seed + at) < 0.55 { "#ffe6ad" } else { "rgb(11 16 38 / 0.4)" })
-  }
-}
-
-// A bank of fog that's `level` storeys deep. It laps a little over the roofs that it hides.
-pub fn fog_bank(pen: Pen, air: Area, level: F64, storey: F64, drift: F64) {
-  if level <= 0.0 { return }
-  swell = storey * min(level, 1.0)
-  body = air.standing(air.width, level * storey)
-  shade = pen.create_linear_gradient(0, body.y - swell * 0.55, 0, air.bottom())
-  shade.add_color_stop(0, mist(0.0))
-  shade.add_color_stop(swell * 0.5 / (body.height + swell * 0.55), mist(0.42))
-  shade.add_color_stop(1, "rgb(122 136 200 / 0.36)")
-  pen.fill_style = shade
-  for layer in 0..3 {
-    phase = drift * (0.55 - 0.4 * F64(layer)) + 2.0 * F64(layer)
-    trace_wave(pen, air, body.y - swell * (0.16 + 0.1 * F64(layer)), swell * 0.09, phase)
-    pen.fill()
-  }
-
-  pen.save()
-  pen.clip()
-  wisps(pen, body, drift, 7)
-  pen.restore()
-}
-
-fn trace_wave(pen: Pen, air: Area, surface: F64, amplitude: F64, phase: F64) {
-  steps = (air.width / 5.0).to_int_clamped(1, 200)
-  pen.begin_path()
-  pen.move_to(air.x, air.bottom())
-  for step in 0..=steps {
-    x = air.x + air.width * F64(step) / F64(steps)
-    ripple = (x / 29.0 + phase).sin() + 0.6 * (x / 11.0 - phase * 1.3).sin()
-    pen.line_to(x, surface + amplitude * ripple)
-  }
-
-  pen.line_to(air.right(), air.bottom())
-}
-
-// Loose wisps at every height stand for fog whose depth isn't marked yet.
-pub fn wisps(pen: Pen, air: Area, drift: F64, seed: Int) {
-  for wisp in 0..(air.width / 70.0).to_int_clamped(3, 8) {
-    own = seed * 53 + wisp * 3
-    journey = scatter(own) + drift * (0.008 + 0.014 * scatter(own + 1))
-    along = journey - journey.floor()
-    reach = min(air.width * 0.5, 130.0)
-    x = air.x + reach * 0.7 + along * (air.width - reach * 1.4)
-    y = air.y + air.height * (0.35 + 0.52 * scatter(own + 2))
-    glow(pen, x, y, reach, air.height * 0.15, mist(0.22 * (along * tau / 2.0).sin()), mist(0.0))
   }
 }
 

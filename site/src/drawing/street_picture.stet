@@ -6,6 +6,7 @@ import ./layout { Area }
 import ./paint { Pen }
 import ./scene { Scene }
 import ./street_layout { side, storey_height }
+import ./weather
 
 pub fn draw(pen: Pen, scene: Scene) {
   street = scene.cursor.street()
@@ -20,22 +21,13 @@ pub fn draw(pen: Pen, scene: Scene) {
 }
 
 fn draw_sky(pen: Pen, scene: Scene) {
-  paint.sky(pen, side, scene.dawn)
-  for star in 0..36 {
-    x = side.x + 2.0 + (side.width - 4.0) * paint.scatter(star)
-    twinkle = 0.45 + 0.25 * (scene.drift + F64(star)).sin()
-    paint.disc(
-      pen,
-      x,
-      130.0 * paint.scatter(star + 100),
-      0.9,
-      paint.mist(twinkle * (1.0 - scene.dawn)),
-    )
+  size = scene.game.size()
+  weather.sky(pen, side, scene.dawn)
+  weather.heavens(pen, side, scene.dawn, scene.drift)
+  for height in 1..=size {
+    y = side.bottom() - F64(height) * storey_height(size)
+    paint.fill(pen, Area { ..side, y, height: 1.0 }, paint.mist(0.1))
   }
-
-  (moon_x, moon_y) = (side.right() - 26.0, 24.0)
-  paint.glow(pen, moon_x, moon_y, 24.0, 24.0, paint.mist(0.45), paint.mist(0.0))
-  paint.disc(pen, moon_x, moon_y, 9.0, paint.paper)
 }
 
 fn walls_of(scene: Scene, street: Street, at: Int) -> Area {
@@ -48,6 +40,11 @@ fn draw_lot(pen: Pen, scene: Scene, street: Street, at: Int) {
   walls = walls_of(scene, street, at)
   spot = street.roof(at)
   height = scene.game.marks.at(spot).value()
+  if spot == scene.cursor.spot {
+    label = Area { x: walls.middle_x() - 16.0, y: side.bottom() + 4.0, width: 32.0, height: 24.0 }
+    paint.outline(pen, label, paint.muted, 6.0, 1.5)
+  }
+
   paint.fill(pen, walls.standing(walls.width + 8.0, 3.0), paint.curb)
   paint.building(pen, walls, height else 0, storey_height(scene.game.size()), at)
   draw_pencil(pen, scene, spot, walls)
@@ -81,10 +78,10 @@ fn draw_fog(pen: Pen, scene: Scene, street: Street) {
   size = scene.game.size()
   for (row, air) in street_layout.banks(street, size) {
     if scene.game.marks.at(:fog(row)) is not :firm(_) {
-      paint.wisps(pen, air.standing(air.width, 150.0), scene.drift, row)
+      weather.wisps(pen, air.standing(air.width, 150.0), scene.drift, row)
     }
 
-    paint.fog_bank(pen, air, scene.levels.at(:fog(row)), storey_height(size), scene.drift)
+    weather.fog_bank(pen, air, scene.levels.at(:fog(row)), storey_height(size), scene.drift)
   }
 }
 
@@ -111,14 +108,14 @@ fn draw_beams(pen: Pen, scene: Scene, street: Street, end: End, vista: Outlook) 
 fn draw_window(pen: Pen, scene: Scene, street: Street, end: End, vista: Outlook) {
   pane = street_layout.window(end)
   storey = storey_height(scene.game.size())
-  paint.sky(pen, pane, scene.dawn)
+  weather.sky(pen, pane, scene.dawn)
   for rank, at in reverse vista.seen {
     walls = pane.standing(62.0 - 7.0 * F64(rank), walls_of(scene, street, at).height)
     paint.building(pen, walls, scene.game.marks.at(street.roof(at)).value() else 0, storey, at)
   }
 
   nearest = vista.seen.first() else (if end == :start { 0 } else { scene.game.size() - 1 })
-  paint.fog_bank(pen, pane, scene.levels.at(street.fog(nearest)), storey, scene.drift)
+  weather.fog_bank(pen, pane, scene.levels.at(street.fog(nearest)), storey, scene.drift)
   color = match vista.verdict {
     :open => paint.paper
     :met => paint.right
