@@ -1,10 +1,12 @@
 // What the page's tests do again and again. The first puzzle is drawn out in rules/samples.tests.
 import test_tabs { BrowserTab, becomes_true, css, open_tab }
 
+// Opens a puzzle, and selects its north-west corner, facing along Alder Boulevard.
 pub fn open_game(address: Str = "/") -> BrowserTab {
   tab = open_tab(address)
   tab.set_frame_rate(5)
   wait_for_board(tab)
+  if selected(tab) != "Alder & 1st" { tab.click("Alder & 1st") }
   tab
 }
 

@@ -39,13 +39,14 @@ task load_puzzle {
   id = @requested_id else return router.replace("?puzzle={@saved.value.latest().code()}")
   @puzzle_id = id
   show(none)
-  select(Cursor {})
   @history.clear()
   @saved.change(progress => progress.note_opened(id))
 
   // If the worker can't be loaded, as when the connection has gone, the page does the work itself.
   puzzle = (await worker.run(() => id.puzzle())) else id.puzzle()
-  show(Game.resume(puzzle, @saved.value.marks_for(id)))
+  game = Game.resume(puzzle, @saved.value.marks_for(id))
+  select(Cursor.starting(game))
+  show(game)
 }
 
 // Takes up another tab's marks on this puzzle. Undo would erase those, so its history goes.

@@ -30,7 +30,7 @@ test "a level opens where it was left, with the selection inside its city" {
   tab.click("Elm & 5th")
   tab.click("Haze 4×4")
   wait_for_board(tab)
-  expect selected(tab) == "Alder & 1st"
+  expect selected(tab) == "Birch & 1st"
   tab.click("Murk 5×5")
   tab.click("Mist 5×5")
   expect tab.is_visible("No. 7")
@@ -59,6 +59,6 @@ test "the game can be played though its storage is damaged or full" {
   tab.set_storage_full(true)
   tab.visit("/")
   wait_for_board(tab)
-  press_all(tab, "1 right 4")
+  press_all(tab, "up 1 right 4")
   expect described(tab, "Alder & 1st") == "height 1" and described(tab, "Alder & 2nd") == "height 4"
 }

@@ -1,8 +1,16 @@
 // The spot that's selected, and the street that's in view. As in a crossword, one follows the
 // other.
+import ./game { Game }
 import ./grid { CitySize, Spot, Street }
 
 pub data Cursor { spot: Spot = :roof(0, 0), is_across: Bool = true }
+
+// A game starts on a boulevard that has a sign, so that there's something to see along it.
+pub fn Cursor.starting(game: Game) -> Cursor {
+  signs = game.puzzle.clues.signs
+  spot = game.open_spots().first_where(open => signs.any(sign => sign.row == open.row()))
+  Cursor { spot: spot else return Cursor {} }
+}
 
 pub fn Cursor.street(self) -> Street {
   if @spot is :roof(_, column) and not @is_across { return :avenue(column) }
