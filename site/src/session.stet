@@ -162,7 +162,7 @@ fn keep(game: Game) {
 }
 
 // A hint or a drag is about the marks that it began from, so it goes when they change.
-fn show(game: Game?) {
+fn show(take game: Game?) {
   @current = game
   @hint = none
   @held_fog = none

@@ -27,6 +27,10 @@ pub fn scatter(seed: Int) -> F64 {
 
 pub fn fill(pen: Pen, area: Area, color: Str, radius: F64 = 0.0) {
   pen.fill_style = color
+  if radius == 0.0 {
+    return pen.fill_rect(area.x, area.y, area.width, area.height)
+  }
+
   pen.begin_path()
   pen.round_rect(area.x, area.y, area.width, area.height, radius)
   pen.fill()

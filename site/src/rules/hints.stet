@@ -92,13 +92,25 @@ fn study(game: Game, known: Knowledge, street: Street) -> Hint? {
   }
 
   if marks.is_empty() { return none }
-  Hint { street, words: explain(street, orders.size, depths), orders, marks }
+  if game.marks.roofs_on(street).all(mark => mark is :firm(_)) {
+    return Hint { street, words: explain_fog(street, depths), marks }
+  }
+
+  Hint { street, words: explain_orders(street, orders.size, depths), orders, marks }
 }
 
-fn explain(street: Street, order_count: Int, depths: [Text]) -> Text {
-  fog = if depths.is_empty() { "" } else { " need a fog depth of {depths.join("; ")}. They" }
-  orders = if order_count == 1 { "one order" } else { "{order_count} orders" }
-  "With your marks, the counts on {street.title()}{fog} leave {orders}, from the {outlook.side_name(street, :start)}:"
+fn explain_fog(street: Street, depths: [Text]) -> Text {
+  "With your marks, the counts on {street.title()} need a fog depth of {depths.join("; ")}."
+}
+
+fn explain_orders(street: Street, order_count: Int, depths: [Text]) -> Text {
+  how_many = if order_count == 1 { "one order" } else { "{order_count} orders" }
+  orders = "{how_many}, from the {outlook.side_name(street, :start)}:"
+  if depths.is_empty() {
+    return "With your marks, the counts on {street.title()} leave {orders}"
+  }
+
+  "{explain_fog(street, depths)} They leave {orders}"
 }
 
 fn subject(spot: Spot) -> Text {

@@ -52,3 +52,12 @@ test "so is the last place for a height" {
   expect next_hint(game)?.words
     == "Dogwood Boulevard needs a 2, and your marks leave only Dogwood & 4th for it."
 }
+
+test "once a street's heights are all marked, its hint is only about the fog" {
+  var game = first_game()
+  for spot in grid.spots(4) { game.mark(spot, :firm(game.puzzle.answer.at(spot))) }
+  game.mark(:fog(2), :blank)
+  hint = next_hint(game) else panic("the fog on Cedar is still to find")
+  expect hint.words == "With your marks, the counts on Cedar Boulevard need a fog depth of 3."
+  expect hint.orders.is_empty() and hint.marks == [(:fog(2), :firm(3))]
+}

@@ -61,7 +61,12 @@ view Practice() {
     <canvas
       aria-hidden="true"
       on.mount={
-        await stage.animate(element, frame, () => Scene(@game, Cursor {}), street_picture.draw)
+        await stage.animate(
+          element,
+          frame,
+          () => Scene(@game, Cursor { spot: :fog(0) }),
+          street_picture.draw,
+        )
       }
     ></canvas>
     <label>

@@ -39,10 +39,10 @@ li { margin: 0; }
   align-items: center;
   padding: 0.05rem 0.15rem 0.05rem 0.4rem;
   border-radius: 1rem;
-  background: var(--paper);
-  box-shadow: 0 1px 5px rgb(11 16 38 / 0.7);
-  color: var(--night);
-  font-size: 0.8rem;
+  background: var(--raised);
+  box-shadow: 0 0 0 1px var(--dim);
+  font-size: 0.75rem;
+  line-height: 1.25;
   font-weight: 600;
   translate: -50% -50%;
   cursor: ns-resize;

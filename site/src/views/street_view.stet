@@ -46,11 +46,12 @@ pub view StreetView(game: Game, has_grips: Bool) {
 view Grips(game: Game, street: Street) {
   for (row, air) in street_layout.banks(street, game.size()) key row {
     depth = game.marks.at(:fog(row)).value()
+    x = if street is :avenue(_) { air.middle_x() } else { air.x }
     <span
       class="grip"
       aria-hidden="true"
       data-tip="Drag to raise or lower the fog"
-      style.left="{100.0 * (air.x + 4.0) / frame.width}%"
+      style.left="{100.0 * x / frame.width}%"
       style.top="{100.0 * street_layout.grip_y(depth else 0, game.size()) / frame.height}%"
       on.pointerdown={if event.button == 0 { session.grab_fog(event.id, row) }}
       // With this, the grip follows the pointer even outside the picture.
