@@ -2,7 +2,7 @@
 import json { Json }
 import ./grid { Chart, CitySize, Spot }
 import ./puzzle { Puzzle }
-import ./rules { City }
+import ./rules { City, solves }
 
 // A firm mark is the player's answer. Pencil marks are the values that they're still weighing.
 pub type Mark = blank | pencil(List<Int>) | firm(Int)
@@ -97,6 +97,16 @@ pub fn Game.is_won(self) -> Bool {
   }
 
   grid.spots(@size()).all(spot => @marks.at(spot).value() == @puzzle.answer.at(spot))
+}
+
+// Nobody is refused a win for marks that keep every rule, or given one for marks that don't.
+pub proof fn winning_is_keeping_the_rules(game: Game, city: City) {
+  require city.size() == game.size()
+  require every spot: Spot {
+    if spot.is_in(game.size()) { game.marks.at(spot) == :firm(city.at(spot)) }
+  }
+
+  claim game.is_won() == solves(city, game.puzzle.clues)
 }
 
 // Whether another building in the same row or column is marked with this one's height.

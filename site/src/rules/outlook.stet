@@ -23,12 +23,7 @@ pub data Outlook {
 
 pub fn look(game: Game, street: Street, end: End) -> Outlook {
   city = game.city()
-  found = sights(facing(end, city.roofs_on(street)), facing(end, city.fogs_on(street)))
-  var seen = List<Int>()
-  for step, at in facing(end, List.filled_by(game.size(), at => at)) {
-    if found[step] == :seen { seen.push(at) }
-  }
-
+  seen = seen_from(end, city.roofs_on(street), city.fogs_on(street))
   counts = game.puzzle.clues.counts(street)
   wanted = if end == :start { counts.from_start } else { counts.from_end }
   verdict: Verdict = if not is_marked(game, street) {
@@ -42,8 +37,28 @@ pub fn look(game: Game, street: Street, end: End) -> Outlook {
   Outlook { seen, wanted, verdict }
 }
 
-fn facing<T: Copy>(end: End, items: [T]) -> List<T> {
-  if end == :start { items.list() } else { items.reversed() }
+spec fn is_nearer(end: End, a: Int, b: Int) -> Bool {
+  if end == :start { a < b } else { a > b }
+}
+
+fn seen_from(end: End, heights: [Int], fogs: [Int]) -> List<Int> {
+  require heights.size == fogs.size
+  claim every at in result { 0 <= at < heights.size }
+  claim every at, height in heights {
+    result.has(at)
+      == (height > fogs[at] and every other in 0..heights.size {
+        if is_nearer(end, other, at) { height > heights[other] }
+      })
+  }
+
+  places = List.filled_by(heights.size, at => at)
+  if end == :start {
+    ahead = sights(heights, fogs)
+    return places.filter(at => ahead[at] == :seen)
+  }
+
+  behind = sights(heights.reversed(), fogs.reversed()).reversed()
+  places.filter(at => behind[at] == :seen).reversed()
 }
 
 fn is_marked(game: Game, street: Street) -> Bool {

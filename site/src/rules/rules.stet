@@ -55,8 +55,7 @@ pub spec fn fits_street(city: City, clues: Clues, street: Street) -> Bool {
     and shows(city.roofs_on(street), city.fogs_on(street), clues.counts(street))
 }
 
-// These are all of the puzzle's rules. A street of n buildings, whose heights are from 1 to n and
-// don't repeat, holds each height once.
+// These are all of the puzzle's rules.
 pub spec fn solves(city: City, clues: Clues) -> Bool {
   city.size() == clues.size
     and every spot: Spot {
@@ -65,6 +64,14 @@ pub spec fn solves(city: City, clues: Clues) -> Bool {
     and every street: Street {
       if street.is_in(clues.size) { fits_street(city, clues, street) }
     }
+}
+
+pub proof fn holds_each_height_once(city: City, clues: Clues, street: Street) {
+  require solves(city, clues) and street.is_in(clues.size)
+  claim every height in 1..=clues.size { city.roofs_on(street).has(height) }
+  claim has_no_repeats(city.roofs_on(street))
+
+  pigeonhole_in_range(city.roofs_on(street), height => height, 1, clues.size + 1)
 }
 
 pub fn is_solution(city: City, clues: Clues) -> Bool {
