@@ -38,9 +38,7 @@ pub fn Spot.can_hold(self, value: Int, size: CitySize) -> Bool {
 pub fn Spot.values(self, size: CitySize) -> List<Int> {
   claim every value: Int { result.has(value) == @can_hold(value, size) }
 
-  values = List.filled_by(size, step => @lowest() + step)
-  prove every value in @lowest()..@lowest() + size { values[value - @lowest()] == value }
-  values
+  List.filled_by(size, step => @lowest() + step)
 }
 
 pub fn Spot.title(self) -> Text {

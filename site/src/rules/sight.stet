@@ -36,6 +36,7 @@ pub fn count_seen(heights: [Int], fogs: [Int]) -> Int {
 
   var count = 0, tallest = 0
   for at, height in heights {
+    // A roof tops all the nearer ones just when it tops the tallest of them.
     invariant count == seen_among(heights, fogs, at)
     invariant at == 0 or 0 <= tallest < at
     invariant every nearer in 0..at { heights[nearer] <= heights[tallest] }

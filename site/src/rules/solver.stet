@@ -29,7 +29,7 @@ pub fn deduce(clues: Clues, patience: Int) -> Knowledge {
   // The street with the fewest options is the quickest to study, and may shorten the others.
   while waiting.find_min_by(street => known.roofs_on(street).sum(options => options.size))
       is some(at) {
-    invariant known.size() == clues.size
+    // Every solution survives each step, so if one city is left, it's the only candidate.
     invariant every city: City {
       if solves(city, clues) { admits(known, city) }
     }

@@ -151,7 +151,10 @@ proof fn lies_between(order: [Int], shallow: [Int], fogs: [Int], deep: [Int]) {
   require every at in 0..order.size { shallow[at] <= fogs[at] <= deep[at] }
   claim is_between(order, shallow, deep, sight.seen_among(order, fogs, order.size))
 
+  // The true fog shows no more than the shallowest would.
   deeper_shows_no_more(order, shallow, fogs, order.size)
+
+  // It shows no fewer than the deepest would.
   deeper_shows_no_more(order, fogs, deep, order.size)
 }
 
@@ -169,9 +172,7 @@ fn arrangements(options: [Options]) -> List<List<Int>> {
   prove every order: List<Int> {
     if is_among(order, options) and has_no_repeats(order) { found.has(order) }
   } by {
-    prove is_among(order[..length], options[..length]) and has_no_repeats(order[..length])
     prove starts.has(order[..length])
-    prove last.has(order[length]) and not order[..length].has(order[length])
     prove order == order[..length] + [order[length]]
   }
 
