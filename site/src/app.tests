@@ -80,3 +80,8 @@ test "a repeat is pointed out at once, and a count is judged once its fog is mar
   expect described(tab, "Birch Boulevard from the east") == "count 3, missed"
   expect described(tab, "Birch Boulevard from the west") == "count 1, met"
 }
+
+test "random use never breaks the page" {
+  set_time_limit(240s)
+  open_game().run_random_steps(40)
+}

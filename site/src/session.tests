@@ -40,6 +40,7 @@ test "a level opens where it was left, with the selection inside its city" {
 }
 
 test "two tabs on one puzzle share their marks, and neither undoes the other's" {
+  set_time_limit(120s)
   (first, second, elsewhere) = (open_game(), open_game(), open_game(address: "/?puzzle=haze-2"))
   mark(first, "Alder & 1st", 1)
   mark(second, "Fog on Cedar", 3)

@@ -14,6 +14,7 @@ fn colors_across(tab: BrowserTab, row: Int, storeys_up: F64) -> List<Text> {
 }
 
 test "the board draws each mark, sign and verdict in its place" {
+  set_time_limit(120s)
   tab = open_game()
   tab.set_reduced_motion(each(false, true))
   press_all(tab, "1 right 2 right 4 right 3 right 1 down 0 down 3")
@@ -52,4 +53,20 @@ test "a pencil mark is struck out for as long as its height is used" {
   tab.press("backspace")
   wait(400ms)
   expect color(tab, 139.0, 159.2) == "night"
+}
+
+// A few pixels of the digit that's drawn at a point, which tell it from other digits in any font.
+fn digit_at(tab: BrowserTab, x: F64, y: F64) -> List<Int> {
+  [-7.0, -3.0, 0.0, 3.0, 7.0].map(
+    down => tab.color_at(css(".board canvas"), x + 3.5, y + down + 0.5).r
+  )
+}
+
+test "the avenues' counts are drawn alike just where they're the same number" {
+  tab = open_game()
+  tab.resize(1280, 796)  // At this size, the board has one pixel for each unit of its layout.
+  wait(400ms)
+  drawn = [50.0, 667.0].flat_map(y => [146.0, 278.0, 410.0, 542.0].map(x => digit_at(tab, x, y)))
+  counts = [1, 1, 3, 2, 2, 1, 1, 1]
+  expect drawn.map(digit => drawn.find(digit)) == counts.map(count => counts.find(count))
 }
