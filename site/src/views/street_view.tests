@@ -56,7 +56,7 @@ test "a boulevard is drawn with its buildings, its fog, and a beam to each roof 
   expect beam_heights.map(up => color(tab, 430.0, up)) == ["fog", "night", "lamp", "lamp"]
 
   // Head on, the third storey is the 4's from the west, and the 3's from the east.
-  expect color(tab, 14.0, 2.4) == "wall 4" and color(tab, 453.0, 2.4) == "wall 3"
+  expect color(tab, 30.0, 2.1) == "wall 4" and color(tab, 472.0, 2.1) == "wall 3"
 }
 
 test "an avenue is drawn from north to south, with each boulevard's own fog" {
