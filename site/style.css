@@ -96,6 +96,15 @@ main {
   color: var(--dim);
 }
 
+/* On a small laptop, everything shrinks a little so that the hints stay in the window. */
+@media (min-width: 761px) and (max-height: 760px) {
+  :root { font-size: 81.25%; --font-size: 1rem; }
+}
+
+@media (min-width: 1500px) and (min-height: 920px) {
+  :root { font-size: 118.75%; }
+}
+
 @media (max-width: 760px) {
   .page { padding: 0 0.5rem 1rem; }
   main { grid-template-columns: minmax(0, 1fr); gap: 0.5rem; }

@@ -27,7 +27,7 @@ p {
 ul {
   display: flex;
   flex-wrap: wrap;
-  gap: 0.25rem;
+  gap: 0.25rem 0.5rem;
   margin: 0.35rem 0 0;
   padding: 0;
   list-style: none;

@@ -37,7 +37,7 @@ view Rules() {
     <li>
       <strong>"Find the fog. "</strong>
       "Each boulevard has its own depth, from 0 up to one less than the tallest height, and depths may repeat. "
-      "Fog hides every building on that boulevard that's at or below it, from all four sides."
+      "Fog hides every building on that boulevard that's at or below it, from all four sides, but nothing beyond it."
     </li>
     <li>
       <strong>"Match the counts. "</strong>
