@@ -12,6 +12,27 @@ test "marks outlast a reload" {
   expect described(tab, "Alder & 2nd") == "maybe 1 or 3"
 }
 
+// This is what's in people's browsers now. A mark's place in the list is all that gives its spot.
+test "progress that an earlier version saved comes back on the same spots" {
+  rows = [
+    `{"firm":4},{"pencil":[1,3]},"blank","blank",{"firm":2}`,
+    `"blank",{"firm":2},"blank",{"firm":1},"blank"`,
+    `{"firm":2},"blank","blank","blank","blank"`,
+    `{"firm":3},"blank","blank","blank",{"pencil":[0,2]}`,
+  ]
+  marks = `"marks":{"haze-1":[` + rows.join(",") + `]}`
+  tab = open_blank_tab()
+  tab.store(:local, "progress", `{` + marks + `,"solved":[],"recent":["haze-1","mist-7"]}`)
+  tab.visit("/")
+  wait_for_board(tab)
+  expect ["Alder & 1st", "Alder & 2nd", "Birch & 4th", "Cedar & 1st"].map(it => described(tab, it))
+    == ["height 4", "maybe 1 or 3", "height 1", "height 2"]
+  expect ["Alder", "Birch", "Cedar", "Dogwood"].map(it => described(tab, "Fog on {it}"))
+    == ["depth 2", "unmarked", "unmarked", "maybe 0 or 2"]
+  tab.click("Mist 5×5")
+  expect tab.address() == "/?puzzle=mist-7"
+}
+
 test "each puzzle has its own address, marks and history" {
   tab = open_game()
   expect tab.address() == "/?puzzle=haze-1" and tab.is_disabled("Previous puzzle")

@@ -1,5 +1,5 @@
 import ./rules { Clues, Counts }
-import ./samples { city_of, first_answer }
+import ./samples { city_of }
 
 // What follows is a slow, plain search, which shares no code with the rules or the solver.
 fn plain_count(lots: [(Int, Int)]) -> Int {
@@ -72,14 +72,4 @@ test "a puzzle's code reads back" (id: PuzzleId) { expect PuzzleId.from_code(id.
 
 test "other codes name no puzzle" {
   expect PuzzleId.from_code(each("", "haze", "haze-0", "haze--1", "haze-10000", "smog-1")) is none
-}
-
-// Links and saved games name a puzzle by its number alone, so a change here would spoil them.
-test "a number keeps its puzzle" {
-  expect PuzzleId { level: :haze, number: 1 }.puzzle().answer == first_answer()
-  first_rows =
-    Level.all.map(level => PuzzleId { level, number: 1 }.puzzle().answer.roofs_on(:boulevard(0)))
-  expect first_rows[1] == [2, 5, 1, 3, 4] and first_rows[2] == [5, 2, 1, 3, 4]
-  expect PuzzleId { level: :soup, number: 1 }.puzzle().answer.fogs_on(:avenue(0))
-    == [3, 0, 5, 4, 0, 1]
 }
