@@ -1,52 +1,9 @@
-import ./rules { Clues, Counts }
+import ./plain
 import ./samples { city_of }
-
-// What follows is a slow, plain search, which shares no code with the rules or the solver.
-fn plain_count(lots: [(Int, Int)]) -> Int {
-  var count = 0
-  for at, (height, fog) in lots {
-    if height > fog and lots[..at].all(nearer => height > nearer.0) { count += 1 }
-  }
-
-  count
-}
-
-fn plain_counts(lots: [(Int, Int)]) -> Counts {
-  Counts { from_start: plain_count(lots), from_end: plain_count(lots.reversed()) }
-}
-
-// Every way to fill one boulevard of four, as a height and a depth for each building.
-fn plain_boulevards(counts: Counts) -> List<List<(Int, Int)>> {
-  var found = List<List<(Int, Int)>>()
-  for code in 0..1024 {
-    heights = List.filled_by(4, at => code / 4.pow(at) % 4 + 1)
-    lots = heights.map(height => (height, code / 256))
-    if heights.sorted() == [1, 2, 3, 4] and plain_counts(lots) == counts { found.push(lots) }
-  }
-
-  found
-}
-
-fn plain_solutions(clues: Clues) -> List<List<List<(Int, Int)>>> {
-  var cities: List<List<List<(Int, Int)>>> = [[]]
-  for counts in clues.boulevards {
-    rows = plain_boulevards(counts)
-    cities = cities.flat_map(city => rows.map(row => city + [row]))
-  }
-
-  for column, counts in clues.avenues {
-    cities.retain(city => {
-      lots = city.map(row => row[column])
-      lots.map(lot => lot.0).sorted() == [1, 2, 3, 4] and plain_counts(lots) == counts
-    })
-  }
-
-  cities.filter(city => clues.signs.all(sign => city[sign.row][sign.column].0 == sign.height))
-}
 
 test "a search of every city finds the answer, and no other" (number: Number) {
   puzzle = PuzzleId { level: :haze, number }.puzzle()
-  found = plain_solutions(puzzle.clues).map(rows => {
+  found = plain.solutions(puzzle.clues).map(rows => {
     city_of(rows.map(row => row.map(lot => lot.0)), rows.map(row => row[0].1))
   })
 
@@ -63,9 +20,27 @@ test "each level has its size and its signs, some fog, and true counts" {
   for line in 0..size {
     row = List.filled_by(size, at => (city.at(:roof(line, at)), city.at(:fog(line))))
     column = List.filled_by(size, at => (city.at(:roof(at, line)), city.at(:fog(at))))
-    expect plain_counts(row) == puzzle.clues.boulevards[line]
-    expect plain_counts(column) == puzzle.clues.avenues[line]
+    expect plain.counts_of(row) == puzzle.clues.boulevards[line]
+    expect plain.counts_of(column) == puzzle.clues.avenues[line]
   }
+}
+
+fn is_deduced_by_hand(id: PuzzleId, limit: Int) -> Bool {
+  puzzle = id.puzzle()
+  plain.deduce(puzzle.clues, limit).all((spot, values) => values == [puzzle.answer.at(spot)])
+}
+
+// The limits are written out as README.md gives them, so that a slip in the table is noticed.
+test "a puzzle can be deduced without comparing more orders than its level allows" {
+  set_time_limit(120s)
+  (level, limit) = each((Level.haze, 3), (Level.mist, 4), (Level.murk, 12), (Level.soup, 12))
+  for number in [1, 2, 3, 4, 5, 6, 7, last_number] {
+    expect is_deduced_by_hand(PuzzleId { level, number }, limit)
+  }
+}
+
+test "so can any puzzle in Haze" (number: Number) {
+  expect is_deduced_by_hand(PuzzleId { level: :haze, number }, 3)
 }
 
 test "a puzzle's code reads back" (id: PuzzleId) { expect PuzzleId.from_code(id.code()) == id }
