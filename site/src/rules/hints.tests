@@ -1,9 +1,110 @@
+import random { Rng }
 import ./levels { Level, PuzzleId }
+import ./plain { Notes, values_at }
 import ./samples { first_game }
+
+// A player may act on a hint's words alone. So what follows works out what each hint has to say,
+// from the plain deduction and with its own names for the streets.
+const boulevards: List<Text> = ["Alder", "Birch", "Cedar", "Dogwood", "Elm", "Fir"]
+const avenues: List<Text> = ["1st", "2nd", "3rd", "4th", "5th", "6th"]
+
+fn spot_name(spot: Spot) -> Text {
+  match spot {
+    :roof(row, column) => "{boulevards[row]} & {avenues[column]}"
+    :fog(row) => "the fog on {boulevards[row]}"
+  }
+}
+
+fn street_name(street: Street) -> Text {
+  match street {
+    :boulevard(row) => "{boulevards[row]} Boulevard"
+    :avenue(column) => "{avenues[column]} Avenue"
+  }
+}
+
+fn stands_on(spot: Spot, street: Street) -> Bool {
+  spot is :roof(row, column) and (street == :boulevard(row) or street == :avenue(column))
+}
+
+// What the player's marks allow, once each firm height is struck from its row and its column.
+fn notes_of(game: Game) -> Notes {
+  blank = plain.first_notes(game.puzzle.clues)
+  Map.of(blank.keys(), spot => {
+    own: List<Int> = match game.marks.at(spot) {
+      :firm(value) => return (spot, List.filled(1, value))
+      :pencil(values) => values
+      :blank => values_at(blank, spot)
+    }
+
+    :roof(row, column) = spot else return (spot, own)
+    rivals =
+      blank.keys().filter(it => stands_on(it, :boulevard(row)) or stands_on(it, :avenue(column)))
+    (spot, own.filter(height => rivals.all(rival => game.marks.at(rival) != :firm(height))))
+  })
+}
+
+fn expect_true_words(game: Game, hint: Hint) {
+  (spot, mark) = hint.marks[0]
+  (name, right, own) = (spot_name(spot), game.puzzle.answer.at(spot), game.marks.at(spot))
+  if hint.words.starts_with("With your marks") { return expect_true_study(game, hint) }
+  expect hint.marks.size == 1 and hint.orders.is_empty()
+  expect stands_on(spot, hint.street) or hint.street == :boulevard(spot.row())
+  if mark == :blank {
+    expect not own.has(right)
+    expect hint.words == match own {
+      :firm(wrong) => "Look again: {name} isn't {wrong}."
+      else => "Your pencil marks for {name} leave out the right number."
+    }
+  } else if hint.words.starts_with("Only") {
+    expect values_at(notes_of(game), spot) == [right] and mark == :firm(right)
+    expect hint.words
+      == "Only {right} is left for {name}. " + match own {
+        :blank => "Its row and column have every other height."
+        else => "Your marks rule out everything else."
+      }
+  } else {
+    notes = notes_of(game)
+    places =
+      notes.keys().filter(it => stands_on(it, hint.street) and values_at(notes, it).has(right))
+    expect places == [spot] and mark == :firm(right)
+    expect hint.words
+      == "{street_name(hint.street)} needs a {right}, and your marks leave only {name} for it."
+  }
+}
+
+// A hint from a street's counts lists just the orders that fit, and marks just what they decide.
+fn expect_true_study(game: Game, hint: Hint) {
+  (street, notes) = (hint.street, notes_of(game))
+  found = plain.study(notes, game.puzzle.clues, street, 720) else panic("no street has more orders")
+  changed = notes.keys().filter(spot => values_at(found.left, spot) != values_at(notes, spot))
+  expect hint.marks == changed.map(spot => match values_at(found.left, spot) {
+    [value] => (spot, Mark.firm(value))
+    values => (spot, Mark.pencil(values))
+  })
+
+  is_built = notes.all((spot, _) => not stands_on(spot, street) or game.marks.at(spot) is :firm(_))
+  expect if is_built { hint.orders.is_empty() } else { hint.orders == found.orders }
+
+  depths = changed.filter(spot => spot is :fog(_)).map(bank => {
+    values = wording.listed(values_at(found.left, bank), "or")
+    if street is :avenue(_) { "{values} on {boulevards[bank.row()]}" } else { values }
+  })
+
+  opening = "With your marks, the counts on {street_name(street)}"
+  fog = "{opening} need a fog depth of {depths.join("; ")}."
+  count = if found.orders.size == 1 { "one order" } else { "{found.orders.size} orders" }
+  orders = "leave {count}, from the {if street is :avenue(_) { "north" } else { "west" }}:"
+  expect hint.words == match (is_built, depths.is_empty()) {
+    (true, _) => fog
+    (false, true) => "{opening} {orders}"
+    (false, false) => "{fog} They {orders}"
+  }
+}
 
 // Takes hints until there are none, and expects each to be true, new and short enough to follow.
 fn follow_hints(take game: Game, patience: Int) {
   while next_hint(game) is some(hint) {
+    expect_true_words(game, hint)
     expect hint.orders.size <= patience
     expect hint.orders.is_empty() or hint.orders.has(game.puzzle.answer.roofs_on(hint.street))
     for (spot, mark) in hint.marks {
@@ -30,6 +131,29 @@ test "hints lead to the answer from any marks" (moves: List<(u8, u8, Bool)>) {
   }
 
   follow_hints(game, Level.haze.patience)
+}
+
+// Most of these marks are right, since a hint only erases a wrong one.
+fn partly_played(take game: Game, edit rng: Rng) -> Game {
+  share = rng.float()
+  for spot in grid.spots(game.size()) {
+    if not rng.chance(share) { continue }
+    (values, right) = (spot.values(game.size()), game.puzzle.answer.at(spot))
+    believed = if rng.chance(0.1) { values[rng.below(values.size)] } else { right }
+    weighed = values.filter(value => value == believed or rng.chance(0.4))
+    game.mark(spot, if rng.chance(0.4) { :firm(believed) } else { :pencil(weighed) })
+  }
+
+  game
+}
+
+test "hints finish a game that's partly played, at any level" {
+  set_time_limit(120s)
+  level = each(Level.haze, Level.mist, Level.murk, Level.soup)
+  number = each(7..=9)
+  blank = Game(PuzzleId { level, number }.puzzle())
+  var rng = random.new(number)
+  for _ in 0..8 { follow_hints(partly_played(blank, edit rng), level.patience) }
 }
 
 test "a mistake comes before any deduction" {

@@ -121,7 +121,8 @@ pub fn study(notes: Notes, clues: Clues, street: Street, limit: Int) -> Study? {
 fn orders_from(heights: [List<Int>]) -> List<List<Int>> {
   var orders: List<List<Int>> = [[]]
   for choices in heights {
-    orders = orders.flat_map(order => choices.filter(it => not order.has(it)).map(it => order + [it]))
+    orders =
+      orders.flat_map(order => choices.filter(it => not order.has(it)).map(it => order + [it]))
   }
 
   orders
@@ -136,7 +137,10 @@ fn fogs_over(street: Street, order: [Int], depths: [List<Int>]) -> List<List<Lis
 
   var fogs: List<List<List<Int>>> = [[]]
   for at, height in order {
-    kinds = [depths[at].filter(depth => depth < height), depths[at].filter(depth => depth >= height)]
+    kinds = [
+      depths[at].filter(depth => depth < height),
+      depths[at].filter(depth => depth >= height),
+    ]
     fogs = fogs.flat_map(fog => kinds.filter(kind => not kind.is_empty()).map(kind => fog + [kind]))
   }
 

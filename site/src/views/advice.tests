@@ -20,6 +20,20 @@ test "a hint shows its street and its reasons, and is taken as one step" {
   expect tab.is_visible("14 heights and 4 fog depths to find")
 }
 
+// Only the 4 is seen from the north, so Alder's building is hidden. Dogwood's 3 has to be seen.
+test "a hint about an avenue names the boulevard of each depth, and lists each order" {
+  tab = open_game()
+  for label in ["Hint", "Mark it", "Hint"] { tab.click(label) }
+  expect tab.texts(css(".street h2")) == ["1st Avenue"]
+  expect tab.texts(css(".hint")) == [
+    "With your marks, the counts on 1st Avenue need a fog depth of 1, 2 or 3 on Alder; 0, 1 or 2 on Dogwood. They leave 2 orders, from the north:",
+  ]
+  expect tab.texts(css(".advice li")) == ["1 4 2 3", "2 4 1 3"]
+  tab.click("Mark it")
+  expect described(tab, "Fog on Alder") == "maybe 1, 2 or 3"
+  expect described(tab, "Fog on Dogwood") == "maybe 0, 1 or 2"
+}
+
 test "a hint goes when the marks or the puzzle change" {
   tab = open_game()
   tab.press("h")
