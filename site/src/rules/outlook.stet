@@ -1,5 +1,5 @@
 // The view along a street, according to the player's marks. It never looks at the answer.
-import ./game { Game }
+import ./game { Game, Mark }
 import ./grid { Street }
 import ./sight { sights }
 
@@ -21,7 +21,53 @@ pub data Outlook {
   verdict: Verdict,
 }
 
+// These say afresh which marks lie along a street, so that a slip in `roofs_on`, `fogs_on` or
+// `Game.city` can't change both the view and its claims.
+spec fn height_mark(game: Game, street: Street, at: Int) -> Mark {
+  match street {
+    :boulevard(row) => game.marks.at(:roof(row, at))
+    :avenue(column) => game.marks.at(:roof(at, column))
+  }
+}
+
+spec fn depth_mark(game: Game, street: Street, at: Int) -> Mark {
+  game.marks.at(:fog(if street is :boulevard(row) { row } else { at }))
+}
+
+// Without a firm mark, a lot is empty and the air is clear.
+spec fn level(mark: Mark) -> Int {
+  if mark is :firm(value) { value } else { 0 }
+}
+
+spec fn is_in_view(game: Game, street: Street, end: End, at: Int) -> Bool {
+  height = level(height_mark(game, street, at))
+  height > level(depth_mark(game, street, at)) and every other in 0..game.size() {
+    if is_nearer(end, other, at) { height > level(height_mark(game, street, other)) }
+  }
+}
+
 pub fn look(game: Game, street: Street, end: End) -> Outlook {
+  require street.is_in(game.size())
+
+  // The view has just the roofs that count under the player's marks, once each and nearest first.
+  claim every at in result.seen { 0 <= at < game.size() }
+  claim every at in 0..game.size() { result.seen.has(at) == is_in_view(game, street, end, at) }
+  claim is_nearest_first(end, result.seen)
+
+  claim result.wanted == match (street, end) {
+    (:boulevard(row), :start) => game.puzzle.clues.boulevards[row].from_start
+    (:boulevard(row), :finish) => game.puzzle.clues.boulevards[row].from_end
+    (:avenue(column), :start) => game.puzzle.clues.avenues[column].from_start
+    (:avenue(column), :finish) => game.puzzle.clues.avenues[column].from_end
+  }
+
+  claim (result.verdict != :open) == every at in 0..game.size() {
+    height_mark(game, street, at) is :firm(_) and depth_mark(game, street, at) is :firm(_)
+  }
+
+  claim if result.verdict == :met { result.seen.size == result.wanted }
+  claim if result.verdict == :missed { result.seen.size != result.wanted }
+
   city = game.city()
   seen = seen_from(end, city.roofs_on(street), city.fogs_on(street))
   counts = game.puzzle.clues.counts(street)
@@ -41,9 +87,16 @@ spec fn is_nearer(end: End, a: Int, b: Int) -> Bool {
   if end == :start { a < b } else { a > b }
 }
 
+spec fn is_nearest_first(end: End, places: [Int]) -> Bool {
+  every later in 0..places.size {
+    every earlier in 0..later { is_nearer(end, places[earlier], places[later]) }
+  }
+}
+
 fn seen_from(end: End, heights: [Int], fogs: [Int]) -> List<Int> {
   require heights.size == fogs.size
   claim every at in result { 0 <= at < heights.size }
+  claim is_nearest_first(end, result)
   claim every at, height in heights {
     result.has(at)
       == (height > fogs[at] and every other in 0..heights.size {
