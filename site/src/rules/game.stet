@@ -27,10 +27,12 @@ pub fn Mark.with_pencil(self, value: Int) -> Mark {
   if values.size == 1 { :blank } else { :pencil(values.filter(other => other != value)) }
 }
 
+// Whether a player could make this mark there. Their pencil marks are in order, with no repeats.
 fn Mark.suits(self, spot: Spot, size: CitySize) -> Bool {
   match self {
     :blank => true
-    :pencil(values) => not values.is_empty() and values.all(value => spot.can_hold(value, size))
+    :pencil(values) =>
+      not values.is_empty() and values == spot.values(size).filter(value => values.has(value))
     :firm(value) => spot.can_hold(value, size)
   }
 }
@@ -69,7 +71,7 @@ pub fn Game.size(self) -> CitySize { @puzzle.size() }
 
 pub fn Game.has_sign(self, spot: Spot) -> Bool { @puzzle.clues.sign_at(spot) is not none }
 
-// Does nothing if the spot has a sign, or the mark is out of its range.
+// Does nothing if the spot has a sign, or the mark doesn't suit it.
 pub fn Game.mark(edit self, spot: Spot, mark: Mark) {
   require spot.is_in(@size())
   claim identical(@puzzle, old @puzzle)

@@ -51,3 +51,10 @@ test "marks that were saved by hand can't break a game" (saved: [Mark; 20]) {
   expect grid.spots(4).all(spot => game.marks.at(spot).suits(spot, 4))
   expect game.marks.at(:roof(3, 0)) == :firm(3)
 }
+
+// A repeated one could never be rubbed out by its number's key.
+test "saved pencil marks that repeat, or are out of order, are left out" {
+  var saved = first_game().saved_marks()
+  saved[0] = each(Mark.pencil([1, 1]), Mark.pencil([3, 1]))
+  expect Game.resume(first_game().puzzle, saved) == first_game()
+}
