@@ -39,6 +39,9 @@ fn Mark.suits(self, spot: Spot, size: CitySize) -> Bool {
 
 pub type Game { pub readonly puzzle: Puzzle, pub readonly marks: Chart<Mark> }
   claim @marks.size() == @puzzle.size()
+  claim every spot: Spot {
+    if spot.is_in(@marks.size()) { @marks.at(spot).suits(spot, @marks.size()) }
+  }
   // A building with a rooftop sign always has the sign's height.
   claim every spot: Spot {
     if spot.is_in(@marks.size()) and @puzzle.clues.sign_at(spot) is some(height) {
@@ -56,10 +59,31 @@ pub fn Game.new(take puzzle: Puzzle) -> Game {
 
 // Picks up a game from its `saved_marks`, leaving out any that a player couldn't have made.
 pub fn Game.resume(take puzzle: Puzzle, saved: [Mark]) -> Game {
+  claim identical(result.puzzle, puzzle)
+
+  // Every mark that was saved comes back on its own spot.
+  claim every earlier: Game {
+    if identical(earlier.puzzle, puzzle) and saved == earlier.saved_marks() {
+      every spot: Spot {
+        if spot.is_in(puzzle.size()) { result.marks.at(spot) == earlier.marks.at(spot) }
+      }
+    }
+  }
+
+  spec resumed = puzzle
   var game = Game(puzzle)
   spots = grid.spots(game.size())
   if saved.size == spots.size {
-    for at, spot in spots { game.mark(spot, saved[at]) }
+    for at, spot in spots {
+      invariant identical(game.puzzle, resumed)
+      invariant every earlier: Game {
+        if identical(earlier.puzzle, resumed) and saved == earlier.saved_marks() {
+          every done in spots[..at] { game.marks.at(done) == earlier.marks.at(done) }
+        }
+      }
+
+      game.mark(spot, saved[at])
+    }
   }
 
   game

@@ -35,3 +35,6 @@ pub fn PuzzleId.from_code(code: Str) -> PuzzleId? {
   (name, some(digits)) = code.cut('-') else return none
   PuzzleId { level: try Level.from_name(name), number: try Number.of(try digits.to_int()) }
 }
+
+// So no two puzzles share an address.
+pub proof fn code_reads_back(id: PuzzleId) { claim PuzzleId.from_code(id.code()) == id }

@@ -12,11 +12,22 @@ pub data Progress {
 pub Progress is Json
 
 pub fn Progress.note_opened(edit self, id: PuzzleId) {
+  claim identical(self, Progress { ..old self, recent: @recent })
+
   @recent.retain(code => PuzzleId.from_code(code)?.level != id.level)
   @recent.insert(0, id.code())
 }
 
 pub fn Progress.note_game(edit self, id: PuzzleId, game: Game) {
+  claim @marks_for(id) == game.saved_marks()
+
+  // Playing one puzzle never loses the marks on another, or a win.
+  claim every other: PuzzleId {
+    if other != id { @marks_for(other) == (old self).marks_for(other) }
+  }
+
+  claim every code in old @solved { @solved.has(code) }
+
   @marks[id.code()] = game.saved_marks()
   if game.is_won() and not @solved.has(id.code()) { @solved.push(id.code()) }
 }
