@@ -135,8 +135,23 @@ pub proof fn winning_is_keeping_the_rules(game: Game, city: City) {
   claim game.is_won() == solves(city, game.puzzle.clues)
 }
 
+spec fn are_in_line(a: Spot, b: Spot) -> Bool {
+  a is :roof(row, column)
+    and b is :roof(other_row, other_column)
+    and (row == other_row or column == other_column)
+}
+
 // Whether another building in the same row or column is marked with this one's height.
 pub fn Game.is_repeated(self, spot: Spot) -> Bool {
+  require spot.is_in(@size())
+  claim result
+    == (@marks.at(spot) is :firm(_) and any other: Spot {
+      other.is_in(@size())
+        and other != spot
+        and are_in_line(spot, other)
+        and @marks.at(other) == @marks.at(spot)
+    })
+
   :roof(row, column) = spot else return false
   height = @marks.at(spot).value() else return false
   @marks.roofs_on(:boulevard(row)).count(mark => mark.value() == height) > 1
@@ -145,6 +160,11 @@ pub fn Game.is_repeated(self, spot: Spot) -> Bool {
 
 // Whether a firm mark in a building's row or column has used this height.
 pub fn Game.is_used(self, spot: Spot, height: Int) -> Bool {
+  require spot.is_in(@size())
+  claim result == any other: Spot {
+    other.is_in(@size()) and are_in_line(spot, other) and @marks.at(other) == :firm(height)
+  }
+
   :roof(row, column) = spot else return false
   (@marks.roofs_on(:boulevard(row)) + @marks.roofs_on(:avenue(column))).has(:firm(height))
 }

@@ -141,12 +141,23 @@ pub fn Chart.set(edit self, spot: Spot, take item: T) {
 
 pub fn Chart.roofs_on<T: Copy>(self, street: Street) -> List<T> {
   require street.is_in(@size())
+  claim result.size == @size()
+  claim every at, item in result {
+    identical(item, match street {
+      :boulevard(row) => @at(:roof(row, at))
+      :avenue(column) => @at(:roof(at, column))
+    })
+  }
 
   List.filled_by(@size(), at => @at(street.roof(at)))
 }
 
 pub fn Chart.fogs_on<T: Copy>(self, street: Street) -> List<T> {
   require street.is_in(@size())
+  claim result.size == @size()
+  claim every at, item in result {
+    identical(item, @at(:fog(if street is :boulevard(row) { row } else { at })))
+  }
 
   List.filled_by(@size(), at => @at(street.fog(at)))
 }

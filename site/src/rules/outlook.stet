@@ -1,7 +1,7 @@
 // The view along a street, according to the player's marks. It never looks at the answer.
 import ./game { Game, Mark }
 import ./grid { Street }
-import ./sight { sights }
+import ./sight { Sight, seen_among, sights, sights_add_up }
 
 pub type End = start | finish
 
@@ -54,6 +54,10 @@ pub fn look(game: Game, street: Street, end: End) -> Outlook {
   claim every at in 0..game.size() { result.seen.has(at) == is_in_view(game, street, end, at) }
   claim is_nearest_first(end, result.seen)
 
+  // It counts them just as the rules would, in a city of those marks.
+  claim result.seen.size
+    == count_from(end, game.city().roofs_on(street), game.city().fogs_on(street))
+
   claim result.wanted == match (street, end) {
     (:boulevard(row), :start) => game.puzzle.clues.boulevards[row].from_start
     (:boulevard(row), :finish) => game.puzzle.clues.boulevards[row].from_end
@@ -93,10 +97,18 @@ spec fn is_nearest_first(end: End, places: [Int]) -> Bool {
   }
 }
 
+spec fn count_from(end: End, heights: [Int], fogs: [Int]) -> Int {
+  require heights.size == fogs.size
+
+  if end == :start { return seen_among(heights, fogs, heights.size) }
+  seen_among(heights.reversed(), fogs.reversed(), heights.size)
+}
+
 fn seen_from(end: End, heights: [Int], fogs: [Int]) -> List<Int> {
   require heights.size == fogs.size
   claim every at in result { 0 <= at < heights.size }
   claim is_nearest_first(end, result)
+  claim result.size == count_from(end, heights, fogs)
   claim every at, height in heights {
     result.has(at)
       == (height > fogs[at] and every other in 0..heights.size {
@@ -104,14 +116,19 @@ fn seen_from(end: End, heights: [Int], fogs: [Int]) -> List<Int> {
       })
   }
 
-  places = List.filled_by(heights.size, at => at)
   if end == :start {
-    ahead = sights(heights, fogs)
-    return places.filter(at => ahead[at] == :seen)
+    proof sights_add_up(heights, fogs, heights.size)
+    return places_seen(sights(heights, fogs))
   }
 
-  behind = sights(heights.reversed(), fogs.reversed()).reversed()
-  places.filter(at => behind[at] == :seen).reversed()
+  proof sights_add_up(heights.reversed(), fogs.reversed(), heights.size)
+  places_seen(sights(heights.reversed(), fogs.reversed()).reversed()).reversed()
+}
+
+fn places_seen(along: [Sight]) -> List<Int> {
+  claim result.size == along.count_of(:seen)
+
+  List.filled_by(along.size, at => at).filter(at => along[at] == :seen)
 }
 
 fn is_marked(game: Game, street: Street) -> Bool {

@@ -50,6 +50,14 @@ pub fn count_seen(heights: [Int], fogs: [Int]) -> Int {
   count
 }
 
+// The sights along a street add up to its count.
+pub proof fn sights_add_up(heights: [Int], fogs: [Int], length: Int) {
+  require 0 <= length <= heights.size and heights.size == fogs.size
+  claim sights(heights, fogs)[..length].count_of(:seen) == seen_among(heights, fogs, length)
+
+  if length > 0 { sights_add_up(heights, fogs, length - 1) }
+}
+
 // Deeper fog never brings a roof into view.
 pub proof fn deeper_shows_no_more(heights: [Int], shallow: [Int], deep: [Int], length: Int) {
   require length <= heights.size and shallow.size == heights.size and deep.size == heights.size
