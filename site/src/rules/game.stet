@@ -1,6 +1,6 @@
 // A puzzle, and the marks that a player has made on it.
 import json { Json }
-import ./grid { Chart, CitySize, Spot }
+import ./grid { Chart, CitySize, Spot, are_in_line }
 import ./puzzle { Puzzle }
 import ./rules { City, solves }
 
@@ -133,12 +133,6 @@ pub proof fn winning_is_keeping_the_rules(game: Game, city: City) {
   }
 
   claim game.is_won() == solves(city, game.puzzle.clues)
-}
-
-spec fn are_in_line(a: Spot, b: Spot) -> Bool {
-  a is :roof(row, column)
-    and b is :roof(other_row, other_column)
-    and (row == other_row or column == other_column)
 }
 
 // Whether another building in the same row or column is marked with this one's height.

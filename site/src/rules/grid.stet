@@ -48,6 +48,13 @@ pub fn Spot.title(self) -> Text {
   }
 }
 
+// Whether two spots are buildings that share a row or a column.
+pub spec fn are_in_line(a: Spot, b: Spot) -> Bool {
+  a is :roof(row, column)
+    and b is :roof(other_row, other_column)
+    and (row == other_row or column == other_column)
+}
+
 pub fn Street.index(self) -> Int {
   match self {
     :boulevard(index) | :avenue(index) => index

@@ -1,7 +1,8 @@
 // Finds the simplest next step from a player's marks. Only the search for mistakes sees the answer.
 import ./game { Game, Mark }
-import ./grid { Chart, Spot, Street }
-import ./solver { Knowledge }
+import ./grid { Chart, Spot, Street, are_in_line }
+import ./rules { differ_in_line, holds_each_height_once }
+import ./solver { Knowledge, admits }
 import ./survey { Options }
 import ./wording { listed }
 import ./outlook
@@ -13,8 +14,31 @@ pub data Hint {
   marks: List<(Spot, Mark)>,
 } where not marks.is_empty()
 
+spec fn is_wrong(game: Game, spot: Spot) -> Bool {
+  game.marks.at(spot) != :blank and not game.marks.at(spot).has(game.puzzle.answer.at(spot))
+}
+
+spec fn has_no_mistake(game: Game) -> Bool {
+  every spot: Spot {
+    if spot.is_in(game.size()) { not is_wrong(game, spot) }
+  }
+}
+
+// A hint erases only what's wrong, and never rules out the answer by its marks or by its orders.
+spec fn Hint.is_true(self, game: Game) -> Bool {
+  answer = game.puzzle.answer
+  @street.is_in(game.size())
+    and (@orders.is_empty() or @orders.has(answer.roofs_on(@street)))
+    and every (spot, mark) in @marks {
+      spot.is_in(game.size())
+        and if mark == :blank { is_wrong(game, spot) } else { mark.has(answer.at(spot)) }
+    }
+}
+
 // Returns none once the puzzle is solved.
 pub fn next_hint(game: Game) -> Hint? {
+  claim if result is some(hint) { hint.is_true(game) }
+
   if mistake(game) is some(hint) { return hint }
   known = Chart.filled_by(game.size(), spot => options_at(game, spot))
   if last_option(game, known) is some(hint) { return hint }
@@ -24,6 +48,9 @@ pub fn next_hint(game: Game) -> Hint? {
 }
 
 fn mistake(game: Game) -> Hint? {
+  claim if result is some(hint) { hint.is_true(game) }
+  claim (result is none) == has_no_mistake(game)
+
   spot = try grid.spots(game.size()).first_where(spot => {
     mark = game.marks.at(spot)
     mark != :blank and not mark.has(game.puzzle.answer.at(spot))
@@ -39,13 +66,30 @@ fn mistake(game: Game) -> Hint? {
 
 // What a spot's own marks allow, less the heights that its row and column have already used.
 fn options_at(game: Game, spot: Spot) -> Options {
+  require spot.is_in(game.size())
+  claim if has_no_mistake(game) { result.has(game.puzzle.answer.at(spot)) }
+
+  // The answer repeats no height, so no right mark has used this spot's.
+  prove every other: Spot {
+    if other.is_in(game.size()) and other != spot and are_in_line(spot, other) {
+      game.puzzle.answer.at(other) != game.puzzle.answer.at(spot)
+    }
+  } by {
+    differ_in_line(game.puzzle.answer, game.puzzle.clues, spot, other)
+  }
+
+  prove spot.values(game.size()).has(game.puzzle.answer.at(spot))
   mark = game.marks.at(spot)
   if mark is :firm(value) { return [value] }
   options = spot.values(game.size()).filter(value => mark == :blank or mark.has(value))
+  prove if has_no_mistake(game) { options.has(game.puzzle.answer.at(spot)) }
   options.filter(value => not game.is_used(spot, value))
 }
 
 fn last_option(game: Game, known: Knowledge) -> Hint? {
+  proved require admits(known, game.puzzle.answer)
+  claim if result is some(hint) { hint.is_true(game) }
+
   spot = try game.open_spots().first_where(spot => known.at(spot).size == 1)
   value = known.at(spot)[0]
   reason = if game.marks.at(spot) == :blank {
@@ -62,11 +106,18 @@ fn last_option(game: Game, known: Knowledge) -> Hint? {
 }
 
 fn last_place(game: Game, known: Knowledge) -> Hint? {
+  proved require admits(known, game.puzzle.answer)
+  claim if result is some(hint) { hint.is_true(game) }
+
   for street in grid.streets(game.size()) {
     roofs = List.filled_by(game.size(), at => street.roof(at))
     for height in 1..=game.size() {
       [spot] = roofs.filter(roof => known.at(roof).has(height)) else continue
       if game.marks.at(spot) is :firm(_) { continue }
+
+      // The answer has this height somewhere on the street, and that can only be here.
+      proof holds_each_height_once(game.puzzle.answer, game.puzzle.clues, street)
+      prove any roof in roofs { game.puzzle.answer.at(roof) == height }
       words = "{street.title()} needs a {height}, and your marks leave only {spot.title()} for it."
       return Hint { street, words, marks: [(spot, :firm(height))] }
     }
@@ -77,11 +128,18 @@ fn last_place(game: Game, known: Knowledge) -> Hint? {
 
 // What a street's counts add to what's known, if anything.
 fn study(game: Game, known: Knowledge, street: Street) -> Hint? {
+  proved require admits(known, game.puzzle.answer) and street.is_in(game.size())
+  claim if result is some(hint) { hint.is_true(game) }
+
   before = solver.survey_of(known, game.puzzle.clues, street)
   orders = before.orders()
   after = before.narrowed(orders)
   var marks = List<(Spot, Mark)>(), depths = List<Text>()
   for spot in game.open_spots() {
+    invariant every (marked, mark) in marks {
+      marked.is_in(game.size()) and mark.has(game.puzzle.answer.at(marked))
+    }
+
     options = solver.options_in(after, street, spot) else continue
     if options == known.at(spot) { continue }
     marks.push((spot, if options is [value] { :firm(value) } else { :pencil(options) }))

@@ -1,5 +1,5 @@
 // What a puzzle shows, and what it means for a city to solve it.
-import ./grid { Chart, CitySize, Spot, Street }
+import ./grid { Chart, CitySize, Spot, Street, are_in_line }
 import ./sight { count_seen, seen_among }
 
 // A height for every building, and a depth for every boulevard's fog.
@@ -72,6 +72,19 @@ pub proof fn holds_each_height_once(city: City, clues: Clues, street: Street) {
   claim has_no_repeats(city.roofs_on(street))
 
   pigeonhole_in_range(city.roofs_on(street), height => height, 1, clues.size + 1)
+}
+
+pub proof fn differ_in_line(city: City, clues: Clues, a: Spot, b: Spot) {
+  require solves(city, clues) and a.is_in(clues.size) and b.is_in(clues.size)
+  require a != b and are_in_line(a, b)
+  claim city.at(a) != city.at(b)
+
+  if a is :roof(row, column) and b is :roof(other_row, other_column) {
+    street: Street = if row == other_row { :boulevard(row) } else { :avenue(column) }
+    (at, other_at) = if row == other_row { (column, other_column) } else { (row, other_row) }
+    prove fits_street(city, clues, street)
+    prove city.roofs_on(street)[at] != city.roofs_on(street)[other_at]
+  }
 }
 
 pub fn is_solution(city: City, clues: Clues) -> Bool {
