@@ -1,5 +1,10 @@
 // What the page's tests do again and again. The first puzzle is drawn out in rules/samples.tests.
-import test_tabs { BrowserTab, becomes_true, css, open_tab }
+import json
+import test_tabs { BrowserTab, becomes_true, css, open_blank_tab, open_tab, wait }
+import ./rules/game { Game, Mark }
+import ./rules/grid { Spot }
+import ./rules/levels { PuzzleId }
+import ./rules/progress { Progress }
 
 // Opens a puzzle, and selects its north-west corner, facing along Alder Boulevard.
 pub fn open_game(address: Str = "/") -> BrowserTab {
@@ -8,6 +13,22 @@ pub fn open_game(address: Str = "/") -> BrowserTab {
   wait_for_board(tab)
   if selected(tab) != "Alder & 1st" { tab.click("Alder & 1st") }
   tab
+}
+
+// Opens a puzzle with a mark on each spot that has no sign. The pictures are still, and sharp.
+pub fn open_marked(id: PuzzleId, mark_at: fn(Spot) -> Mark) -> (BrowserTab, Game) {
+  var game = Game(id.puzzle()), progress = Progress {}
+  for spot in grid.spots(game.size()) { game.mark(spot, mark_at(spot)) }
+  progress.note_game(id, game)
+  tab = open_blank_tab()
+  tab.store(:local, "progress", json.encode(progress))
+  tab.resize(1280, 800, pixel_ratio: 3.0)
+  tab.set_reduced_motion(true)
+  tab.visit("/?puzzle={id.code()}")
+  tab.set_frame_rate(5)
+  wait_for_board(tab)
+  wait(400ms)
+  (tab, game)
 }
 
 pub fn wait_for_board(tab: BrowserTab) {
@@ -40,6 +61,8 @@ pub fn color_name(tab: BrowserTab, canvas: Str, frame_width: F64, x: F64, y: F64
     (63, 127, 208) => "wall 2"
     (106, 102, 217) => "wall 3"
     (156, 92, 201) => "wall 4"
+    (201, 90, 155) => "wall 5"
+    (221, 125, 92) => "wall 6"
     (111, 224, 174) => "right"
     (255, 107, 122) => "wrong"
     (200..=255, 170..=215, 110..=135) => "lamp"

@@ -1,0 +1,147 @@
+// Reads what's written on a canvas from its pixels, by their likeness to these shapes. So it sees
+// just what a player would, and shares nothing with the code that draws.
+import test_tabs { BoundingBox, BrowserTab, css }
+import ./player { color_name }
+
+// A shape has ink at each # and none at each dot. At a +, it depends on the font.
+data Alphabet {
+  names: Text,
+  widest: Size,  // In slices. This parts a character from one that touches it.
+  shapes: Text,
+}
+
+const shape_width = 5
+const shape_height = 7
+
+const digits = Alphabet {
+  names: "01234567?",
+  widest: 11,
+  shapes: """
+    .###. +##+. +###+ +###+ ..+#. +###+ .+##+ ##### +###+
+    ##.## ++#+. ++.## ++.## ..##. +#... +#.++ ...#+ ++.##
+    #+.+# ..#+. ...## ...#+ .++#. ##++. ##++. ..+#. ...#+
+    #+.+# ..#+. ..##. .+##+ +#.#. ++### ##+## .+#+. ..##.
+    #+.+# ..#+. .##+. ...## #++#+ ...+# #+.+# .##.. .+#..
+    ##.## ..#+. ##... ++.## ##### #+.+# ##.## .#+.. .....
+    .###. +#### ##### +###+ ...#. +###+ .###+ .#+.. .+#..
+    """,
+}
+
+const letters = Alphabet {
+  names: "ABCDEFensw",
+  widest: 15,
+  shapes: """
+    ..#+. ####+ .###+ ####. ##### ##### ..... ..... ..... .....
+    .+##. #+.+# +#.+# #+.## #+... #+... ..... ..... ..... .....
+    .#+#. #++#+ #+... #+..# #++++ #++++ +###+ ####+ ####+ #+#+#
+    +#.#+ ####+ #+... #+..# ##### ##### #+.+# #+.+# ##+++ ++#++
+    +###+ #+.+# #+... #+..# #+... #++++ ##### #+.+# .+### +#+#+
+    ##+## #+.+# +#.+# #+.## #+... #+... #+.++ #+.+# ++.+# .#+#.
+    #+..# ####+ .###+ ####. ##### #+... +###+ #+.+# ####+ .#.#.
+    """,
+}
+
+// Points on a picture are in the units that it's drawn in.
+pub type Picture { tab: BrowserTab, canvas: Text, on_screen: BoundingBox, frame_width: F64 }
+
+pub fn Picture.new(tab: BrowserTab, selector: Str, frame_width: F64) -> Picture {
+  canvas = css(selector)
+  Picture { tab, canvas, on_screen: tab.bounding_box(canvas), frame_width }
+}
+
+fn Picture.scale(self) -> F64 { @on_screen.width / @frame_width }
+
+// The point that's under the middle of a button.
+pub fn Picture.under(self, target: Str) -> (F64, F64) {
+  button = @tab.bounding_box(target)
+  (
+    (button.x + button.width / 2.0 - @on_screen.x) / @scale(),
+    (button.y + button.height / 2.0 - @on_screen.y) / @scale(),
+  )
+}
+
+pub fn Picture.color(self, x: F64, y: F64) -> Text { color_name(@tab, @canvas, @frame_width, x, y) }
+
+// Where to look for a line of text: its middle, the size of its font, and how wide it may be.
+pub data Line { x: F64, y: F64, size: F64, width: F64 }
+
+// The digit that each word of a line begins with.
+pub fn Picture.digits(self, line: Line) -> List<Text> {
+  @initials(line).map(shape => digits.likeliest(shape))
+}
+
+// The letter that each word of a line begins with, which is enough to tell the names apart.
+pub fn Picture.letters(self, line: Line) -> List<Text> {
+  @initials(line).map(shape => letters.likeliest(shape))
+}
+
+// Thin slices of a character from left to right, each of which says where it has ink.
+type Shape = List<List<Bool>>
+
+const slices_per_em = 20.0
+const slices_in_a_space = 5
+const row_spacing_in_ems = 0.096
+const least_contrast = 60
+
+fn Picture.initials(self, line: Line) -> List<Shape> {
+  (left, top, step) =
+    (line.x - line.width / 2.0, line.y - 0.3 * line.size, line.size / slices_per_em)
+  background = @brightness(left, top)
+  var shapes = List<Shape>(), gap = slices_in_a_space, is_initial = false
+  for across in 0..(line.width / step).to_int_clamped(0, 999) {
+    slice = List.filled_by(shape_height, down => {
+      y = top + F64(down) * row_spacing_in_ems * line.size
+      (@brightness(left + F64(across) * step, y) - background).abs() > least_contrast
+    })
+
+    if not slice.has(true) {
+      gap += 1
+      is_initial = false
+      continue
+    }
+
+    if gap >= slices_in_a_space {
+      shapes.push([])
+      is_initial = true
+    }
+
+    gap = 0
+    edit shape = shapes[shapes.size - 1]
+    if is_initial { shape.push(slice) }
+  }
+
+  shapes
+}
+
+fn Picture.brightness(self, x: F64, y: F64) -> Int {
+  color = @tab.color_at(@canvas, x * @scale(), y * @scale())
+  (color.r + color.g + color.b) * color.a / (3 * 255)
+}
+
+fn Alphabet.likeliest(self, take shape: Shape) -> Text {
+  shape.truncate(@widest)
+  rows = @shapes.lines()
+  misfits = List.filled_by(@names.size, at => {
+    var count = 0
+    for across, slice in shape {
+      column = at * (shape_width + 1) + (2 * across + 1) * shape_width / (2 * shape.size)
+      for down, has_ink in slice {
+        if rows[down][column] == (if has_ink { '.' } else { '#' }) { count += 1 }
+      }
+    }
+
+    count
+  })
+
+  best = misfits.find_min_by(count => count) else panic("an alphabet has characters")
+  if 5 * misfits[best] > shape.size * shape_height { sketch(shape) } else { "{Char(@names[best])}" }
+}
+
+// What's like no character is given row by row, so that a failed test shows it.
+fn sketch(shape: Shape) -> Text {
+  rows = List.filled_by(
+    shape_height,
+    down => shape.map(slice => if slice[down] { "#" } else { "." }).join(""),
+  )
+  rows.join(" ")
+}
