@@ -63,6 +63,8 @@ pub fn color_name(tab: BrowserTab, canvas: Str, frame_width: F64, x: F64, y: F64
     (156, 92, 201) => "wall 4"
     (201, 90, 155) => "wall 5"
     (221, 125, 92) => "wall 6"
+    (243, 245, 255) => "paper"
+    (185, 198, 255) => "pencil"
     (111, 224, 174) => "right"
     (255, 107, 122) => "wrong"
     (200..=255, 170..=215, 110..=135) => "lamp"
