@@ -32,6 +32,10 @@ pub live can_redo = @history.can_redo()
 live saved = storage.slot("progress", Progress {}, on.outside_change: adopt_saved_marks())
 live requested_id = PuzzleId.from_code(router.query("puzzle") else "")
 
+// The selection is inside the city, and a hint that's showing is about the marks as they are now.
+tested claim if @current is some(game) { @selection.spot.is_in(game.size()) }
+tested claim if @hint is some(shown) { @current is some(game) and next_hint(game) == shown }
+
 // The address says which puzzle is open, so that Back works and any puzzle can be sent as a link.
 task load_puzzle {
   restart on @requested_id

@@ -75,6 +75,16 @@ test "two tabs on one puzzle share their marks, and neither undoes the other's" 
   expect first.is_disabled("Undo") and second.is_enabled("Undo")
 }
 
+test "a hint goes when another tab changes the marks" {
+  set_time_limit(120s)
+  (first, second) = (open_game(), open_game())
+  first.click("Hint")
+  expect first.is_visible("Mark it")
+  mark(second, "Birch & 1st", 4)
+  wait(200ms)
+  expect first.is_visible("Hint") and not first.is_visible("Mark it")
+}
+
 test "the game can be played though its storage is damaged or full" {
   tab = open_blank_tab()
   tab.store(:local, "progress", each("?", `{"marks":{"haze-1":["blank"]},"recent":["x"]}`))

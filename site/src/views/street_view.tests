@@ -90,6 +90,17 @@ test "the view follows a drag of the fog, which is one step when it's let go" {
   expect described(tab, "Fog on Birch") == "unmarked" and tab.is_disabled("Undo")
 }
 
+test "in a city of six, fog can be dragged to the level of each roof but the tallest" {
+  set_time_limit(120s)
+  tab = open_game(address: "/?puzzle=soup-1")
+  tab.hover(css(".grip"))
+  tab.pointer_down()
+  for depth in reverse 0..=6 {
+    tab.point_at(css(".picture"), 90.0, depth_y(tab, F64(depth) * 4.0 / 6.0))
+    expect described(tab, "Fog on Alder") == "depth {min(depth, 5)}"
+  }
+}
+
 test "a drag that's interrupted leaves no mark" {
   tab = open_game()
   mark(tab, "Fog on Cedar", 1)
