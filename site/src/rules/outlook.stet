@@ -132,5 +132,6 @@ fn places_seen(along: [Sight]) -> List<Int> {
 }
 
 fn is_marked(game: Game, street: Street) -> Bool {
-  (game.marks.roofs_on(street) + game.marks.fogs_on(street)).all(mark => mark is :firm(_))
+  game.marks.roofs_on(street).all(mark => mark is :firm(_))
+    and game.marks.fogs_on(street).all(mark => mark is :firm(_))
 }
