@@ -116,11 +116,9 @@ fn seen_from(end: End, heights: [Int], fogs: [Int]) -> List<Int> {
       })
   }
 
-  if end == :start {
-    proof sights_add_up(heights, fogs, heights.size)
-    return places_seen(sights(heights, fogs))
-  }
+  if end == :start { return places_seen(sights(heights, fogs)) }
 
+  // From the far end, the rules count along the street turned round.
   proof sights_add_up(heights.reversed(), fogs.reversed(), heights.size)
   places_seen(sights(heights.reversed(), fogs.reversed()).reversed()).reversed()
 }
