@@ -1,5 +1,7 @@
-import test_tabs { css, open_blank_tab, wait }
+import json
+import test_tabs { BrowserTab, css, open_blank_tab, wait }
 import ./player { described, mark, open_game, press_all, selected, wait_for_board }
+import ./rules/samples { first_game }
 
 with test_tabs
 
@@ -73,6 +75,26 @@ test "two tabs on one puzzle share their marks, and neither undoes the other's" 
   }
 
   expect first.is_disabled("Undo") and second.is_enabled("Undo")
+}
+
+// Saves a mark on the first puzzle, as another tab would while this one is frozen.
+fn mark_unheard(tab: BrowserTab, spot: Spot, value: Int) {
+  id = PuzzleId { level: :haze, number: 1 }
+  var progress = json.decode<Progress>(tab.stored(:local, "progress") else "")
+  var game = Game.resume(first_game().puzzle, progress.marks_for(id))
+  game.mark(spot, :firm(value))
+  progress.marks[id.code()] = game.saved_marks()
+  tab.store(:local, "progress", json.encode(progress), is_heard: false)
+}
+
+test "a tab that missed another's mark doesn't erase it by making its own" {
+  tab = open_game()
+  mark_unheard(tab, :fog(2), 3)
+  tab.press("1")
+  tab.reload()
+  wait_for_board(tab)
+  expect described(tab, "Alder & 1st") == "height 1"
+  expect described(tab, "Fog on Cedar") == "depth 3"
 }
 
 test "a hint goes when another tab changes the marks" {
