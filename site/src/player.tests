@@ -4,7 +4,7 @@ import test_tabs { BrowserTab, becomes_true, css, open_blank_tab, open_tab, wait
 import ./rules/game { Game, Mark }
 import ./rules/grid { Spot }
 import ./rules/levels { PuzzleId }
-import ./rules/progress { Progress }
+import ./rules/progress { Progress, Step }
 
 // Opens a puzzle, and selects its north-west corner, facing along Alder Boulevard.
 pub fn open_game(address: Str = "/") -> BrowserTab {
@@ -19,7 +19,7 @@ pub fn open_game(address: Str = "/") -> BrowserTab {
 pub fn open_marked(id: PuzzleId, mark_at: fn(Spot) -> Mark) -> (BrowserTab, Game) {
   var game = Game(id.puzzle()), progress = Progress {}
   for spot in grid.spots(game.size()) { game.mark(spot, mark_at(spot)) }
-  progress.note_game(id, game)
+  _ = progress.note_step(id, Step { before: Game(game.puzzle), after: game })
   tab = open_blank_tab()
   tab.store(:local, "progress", json.encode(progress))
   tab.resize(1280, 800, pixel_ratio: 3.0)

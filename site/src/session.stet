@@ -8,7 +8,7 @@ import ./rules/game { Game, Mark }
 import ./rules/grid { Spot, Street }
 import ./rules/hints { Hint, next_hint }
 import ./rules/levels { Level, PuzzleId }
-import ./rules/progress { Progress }
+import ./rules/progress { Progress, Step }
 
 // A bank of fog that a pointer is holding. Its mark isn't made until it's let go.
 data HeldFog { pointer: Int, row: Int, mark: Mark }
@@ -161,8 +161,9 @@ pub fn step_forward() {
 
 fn keep(game: Game) {
   id = @puzzle_id
+  step = Step { before: @current else return, after: game }
   show(game)
-  @saved.change(progress => progress.note_game(id, game))
+  _ = @saved.change(progress => progress.note_step(id, step))
 }
 
 // A hint or a drag is about the marks that it began from, so it goes when they change.

@@ -97,6 +97,29 @@ test "a tab that missed another's mark doesn't erase it by making its own" {
   expect described(tab, "Fog on Cedar") == "depth 3"
 }
 
+test "whatever such a tab does next, it takes up that mark, and Undo goes back no further" {
+  set_time_limit(120s)
+  tab = open_game()
+  press_all(tab, "2 1 3 ctrl+z")
+  mark_unheard(tab, :fog(1), 3)
+  tab.press("h")
+  tab.click(each("4", "Mark it", "Undo", "Redo", "Restart"))
+  expect described(tab, "Fog on Birch") == "depth 3"
+  tab.click("Undo")
+  expect described(tab, "Alder & 1st") == "height 1" and described(tab, "Birch & 1st") == "unmarked"
+  expect described(tab, "Fog on Birch") == "depth 3" and tab.is_disabled("Undo")
+}
+
+test "a missed save that left this puzzle alone leaves its history too" {
+  tab = open_game()
+  tab.press("2")
+  elsewhere = (tab.stored(:local, "progress") else "").replace(`"solved":[]`, `"solved":["mist-1"]`)
+  tab.store(:local, "progress", elsewhere, is_heard: false)
+  press_all(tab, "1 ctrl+z ctrl+z")
+  expect described(tab, "Alder & 1st") == "unmarked"
+  expect (tab.stored(:local, "progress") else "").contains("mist-1")
+}
+
 test "a hint goes when another tab changes the marks" {
   set_time_limit(120s)
   (first, second) = (open_game(), open_game())
