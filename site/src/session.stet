@@ -162,8 +162,15 @@ pub fn step_forward() {
 fn keep(game: Game) {
   id = @puzzle_id
   step = Step { before: @current else return, after: game }
-  show(game)
-  _ = @saved.change(progress => progress.note_step(id, step))
+  taken = @saved.change(progress => progress.note_step(id, step))
+
+  // A tab that's frozen can miss another's marks. Undo may then go back only as far as those.
+  if taken.before != step.before {
+    @history.clear()
+    if taken.after != taken.before { @history.record(taken.before) }
+  }
+
+  show(taken.after)
 }
 
 // A hint or a drag is about the marks that it began from, so it goes when they change.

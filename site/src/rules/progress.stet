@@ -22,19 +22,37 @@ pub fn Progress.note_opened(edit self, id: PuzzleId) {
 // A game as it was, and as a player has changed it.
 pub data Step { before: Game, after: Game } where before.puzzle == after.puzzle
 
+// A mark that the player hadn't seen is never lost. Every other spot gets theirs.
+spec fn Step.is_taken_at(self, spot: Spot, found: Game, left: Game) -> Bool {
+  was_seen = found.marks.at(spot) == @before.marks.at(spot)
+  left.marks.at(spot) == if was_seen { @after.marks.at(spot) } else { found.marks.at(spot) }
+}
+
+fn Step.taken_in(self, found: Game) -> Game {
+  proved require found.puzzle == @before.puzzle
+  claim identical(result.puzzle, found.puzzle)
+  claim every spot in grid.spots(found.size()) { @is_taken_at(spot, found, result) }
+
+  var game = copy found
+  spots = grid.spots(found.size())
+  for at, spot in spots {
+    invariant identical(game.puzzle, found.puzzle)
+    invariant every done in spots[..at] { @is_taken_at(done, found, game) }
+
+    mark = found.marks.at(spot)
+    game.mark(spot, if mark == @before.marks.at(spot) { @after.marks.at(spot) } else { mark })
+  }
+
+  game
+}
+
 // Takes a player's step in the saved game, which another tab may have changed since they saw it.
 // Returns the step as it was taken there.
 pub fn Progress.note_step(edit self, id: PuzzleId, step: Step) -> Step {
   claim identical(result.before, Game.resume(step.before.puzzle, (old self).marks_for(id)))
   claim @marks_for(id) == result.after.saved_marks()
-
-  // A mark that the player hadn't seen is never lost. Every other spot gets theirs.
   claim every spot: Spot {
-    if spot.is_in(step.before.size()) {
-      found = result.before.marks.at(spot)
-      was_seen = found == step.before.marks.at(spot)
-      result.after.marks.at(spot) == if was_seen { step.after.marks.at(spot) } else { found }
-    }
+    if spot.is_in(step.before.size()) { step.is_taken_at(spot, result.before, result.after) }
   }
 
   // Playing one puzzle never loses the marks on another, or a win.
@@ -45,7 +63,7 @@ pub fn Progress.note_step(edit self, id: PuzzleId, step: Step) -> Step {
   claim every code in old @solved { @solved.has(code) }
 
   before = Game.resume(step.before.puzzle, @marks_for(id))
-  after = step.after
+  after = step.taken_in(before)
   @marks[id.code()] = after.saved_marks()
   if after.is_won() and not @solved.has(id.code()) { @solved.push(id.code()) }
   Step { before, after }
