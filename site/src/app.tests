@@ -1,5 +1,5 @@
 import test_tabs { css }
-import ./player { described, mark, open_game, selected }
+import ./player { described, mark, open_game, press_all, selected }
 
 with test_tabs
 
@@ -44,6 +44,12 @@ test "the keys move and mark, but leave signs alone, and ignore what's out of ra
   expect tab.is_disabled("4") and tab.is_disabled("Undo")
   for key in ["right", "right", "right", "3", "4"] { tab.press(key) }
   expect described(tab, "Fog on Birch") == "depth 3"
+}
+
+test "after a turn from a fog gauge, a number marks the lot that has the focus" {
+  tab = open_game()
+  press_all(tab, "right right right right t 2")
+  expect described(tab, css(".board :focus")) == "height 2"
 }
 
 test "pencil marks come and go, and a firm mark replaces them" {
