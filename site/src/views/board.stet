@@ -11,6 +11,15 @@ import ../session
 import ./stage
 
 pub view Board(game: Game) {
+  // A number marks the selected spot, so no other spot may be left with the focus.
+  task follow_selection {
+    restart on session.selection.spot
+
+    if document.query_selector(".board [aria-current]:focus") is not none {
+      Window.focus(spot_id(session.selection.spot))
+    }
+  }
+
   <div class="board" role="group" aria-label="The city">
     <canvas
       aria-hidden="true"
