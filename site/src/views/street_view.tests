@@ -101,6 +101,17 @@ test "in a city of six, fog can be dragged to the level of each roof but the tal
   }
 }
 
+test "a click on a grip that slips by a pixel leaves the fog's pencil marks" {
+  tab = open_game()
+  tab.click("Fog on Alder")
+  press_all(tab, "p 1 3")
+  tab.point_at(css(".grip"), 8.0, 8.0)
+  tab.pointer_down()
+  tab.point_at(css(".grip"), 9.0, 8.0)
+  tab.pointer_up()
+  expect described(tab, "Fog on Alder") == "maybe 1 or 3"
+}
+
 test "a drag that's interrupted leaves no mark" {
   tab = open_game()
   mark(tab, "Fog on Cedar", 1)
