@@ -112,6 +112,38 @@ test "a click on a grip that slips by a pixel leaves the fog's pencil marks" {
   expect described(tab, "Fog on Alder") == "maybe 1 or 3"
 }
 
+// A phone's storeys are the lowest, and a grip takes a finger some way past its edges.
+test "wherever a grip is taken, the fog moves by as many storeys as the finger does" {
+  set_time_limit(120s)
+  (address, size) = each(("/?puzzle=haze-1", 4), ("/?puzzle=soup-1", 6))
+  tab = open_game(address: address)
+  tab.resize(360, 1200)
+  tab.set_reduced_motion(true)
+  for grabbed_at in [-7.0, 8.0, 23.0] {
+    for (storeys, depth) in [(0.0, 2), (0.4, 2), (-0.4, 2), (0.6, 3), (-1.4, 1), (-1.6, 0)] {
+      mark(tab, "Fog on Alder", 2)
+      (picture, grip) = (tab.bounding_box(css(".picture")), tab.bounding_box(css(".grip")))
+      rise = storeys * 196.0 / F64(size) * picture.height / 300.0
+      tab.finger_down(css(".grip"), 8.0, grabbed_at)
+      tab.finger_move(css(".picture"), 120.0, grip.y - picture.y + grabbed_at - rise)
+      tab.finger_up()
+      expect described(tab, "Fog on Alder") == "depth {depth}"
+    }
+  }
+}
+
+test "a grip can mark clear air, by a drag down or there and back" {
+  tab = open_game()
+  tab.hover(css(".grip"))
+  tab.pointer_down()
+  for depth in each([0.0, -0.6], [1.25, 0.25]) {
+    tab.point_at(css(".picture"), 90.0, depth_y(tab, depth))
+  }
+
+  tab.pointer_up()
+  expect described(tab, "Fog on Alder") == "depth 0"
+}
+
 test "a drag that's interrupted leaves no mark" {
   tab = open_game()
   mark(tab, "Fog on Cedar", 1)
