@@ -11,7 +11,12 @@ import ./rules/levels { Level, PuzzleId }
 import ./rules/progress { Progress, Step }
 
 // A bank of fog that a pointer is holding. Its mark isn't made until it's let go.
-data HeldFog { pointer: Int, row: Int, mark: Mark }
+data HeldFog {
+  pointer: Int,
+  row: Int,
+  grabbed_y: F64,
+  depth: Int? = none,  // This is none until it has moved, so that a click marks nothing.
+}
 
 pub var puzzle_id = Progress {}.latest()
 
@@ -95,26 +100,32 @@ pub fn enter(value: Int) {
 
 pub fn erase() { make_marks([(@selection.spot, :blank)]) }
 
-pub fn grab_fog(pointer: Int, row: Int) {
-  game = @current else return
-  @held_fog = HeldFog { pointer, row, mark: game.marks.at(:fog(row)) }
+pub fn grab_fog(pointer: Int, row: Int, y: F64) {
+  @held_fog = HeldFog { pointer, row, grabbed_y: y }
 }
 
-pub fn drag_fog(pointer: Int, depth: Int) {
-  if edit @held_fog is some(held) and held.pointer == pointer { held.mark = :firm(depth) }
+// The pointer's place and a storey's height are both in the window's pixels.
+pub fn drag_fog(pointer: Int, y: F64, storey: F64) {
+  game = @current else return
+  if edit @held_fog is some(held) and held.pointer == pointer {
+    rise = ((held.grabbed_y - y) / storey).round()
+    if rise == 0.0 and held.depth is none { return }
+    marked = game.city().at(:fog(held.row))
+    held.depth = (F64(marked) + rise).to_int_clamped(0, game.size() - 1)
+  }
 }
 
 pub fn release_fog(pointer: Int) {
   held = @held_fog else return
   if held.pointer != pointer { return }
   @held_fog = none
-  make_marks([(:fog(held.row), held.mark)])
+  if held.depth is some(depth) { make_marks([(:fog(held.row), :firm(depth))]) }
 }
 
 pub fn cancel_drag() { @held_fog = none }
 
 fn with_held_fog(take game: Game) -> Game {
-  if @held_fog is some(held) { game.mark(:fog(held.row), held.mark) }
+  if @held_fog is some(held) and held.depth is some(depth) { game.mark(:fog(held.row), :firm(depth)) }
   game
 }
 

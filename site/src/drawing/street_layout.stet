@@ -31,11 +31,6 @@ pub fn banks(street: Street, size: Int) -> List<(Int, Area)> {
   }
 }
 
-// The depth of fog whose surface is nearest to this height in the frame.
-pub fn depth_at(y: F64, size: Int) -> Int {
-  ((side.bottom() - y) / storey_height(size) - grip_lift).round().to_int_clamped(0, size - 1)
-}
-
 pub fn grip_y(depth: Int, size: Int) -> F64 {
   side.bottom() - (F64(depth) + grip_lift) * storey_height(size)
 }

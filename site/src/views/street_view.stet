@@ -24,8 +24,8 @@ pub view StreetView(game: Game, has_grips: Bool) {
     <div
       class="picture"
       on.pointermove={
-        y = event.y / event.height * frame.height
-        session.drag_fog(event.id, street_layout.depth_at(y, game.size()))
+        storey = street_layout.storey_height(game.size()) * event.height / frame.height
+        session.drag_fog(event.id, event.client_y, storey)
       }
       on.pointerup={session.release_fog(event.id)}
       on.pointercancel={session.cancel_drag()}
@@ -53,7 +53,7 @@ view Grips(game: Game, street: Street) {
       data-tip="Drag to raise or lower the fog"
       style.left="{100.0 * x / frame.width}%"
       style.top="{100.0 * street_layout.grip_y(depth else 0, game.size()) / frame.height}%"
-      on.pointerdown={if event.button == 0 { session.grab_fog(event.id, row) }}
+      on.pointerdown={if event.button == 0 { session.grab_fog(event.id, row, event.client_y) }}
       // With this, the grip follows the pointer even outside the picture.
       on.pointermove={}
     >
