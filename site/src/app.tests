@@ -1,6 +1,6 @@
 import random
 import test_tabs { css }
-import ./player { described, mark, open_game, press_all, selected }
+import ./player { described, hold, mark, open_game, press_all, selected }
 
 with test_tabs
 
@@ -79,6 +79,13 @@ test "pencil marks come and go, and a firm mark replaces them" {
   expect tab.texts(css(".numbers [aria-pressed=true]")) == ["1", "3"]
   for key in ["p", "2"] { tab.press(key) }
   expect described(tab, "Alder & 1st") == "height 2"
+}
+
+test "a number that's held a little too long still pencils its mark" {
+  tab = open_game()
+  tab.press("p")
+  hold(tab, "2", 1)
+  expect described(tab, "Alder & 1st") == "maybe 2"
 }
 
 test "a mark that's made twice is one step, and a restart can be undone" {

@@ -52,6 +52,12 @@ pub fn press_all(tab: BrowserTab, keys: Str) {
   for key in keys.split(' ') { tab.press(key) }
 }
 
+pub fn hold(tab: BrowserTab, key: Str, repeats: Int) {
+  tab.key_down(key)
+  for _ in 0..repeats { tab.key_repeat(key) }
+  tab.key_up(key)
+}
+
 // Which of the pictures' plain colors is at a point, in the coordinates of a frame this wide.
 pub fn color_name(tab: BrowserTab, canvas: Str, frame_width: F64, x: F64, y: F64) -> Text {
   scale = tab.bounding_box(canvas).width / frame_width
