@@ -84,8 +84,20 @@ test "pencil marks come and go, and a firm mark replaces them" {
 test "a number that's held a little too long still pencils its mark" {
   tab = open_game()
   tab.press("p")
-  hold(tab, "2", 1)
+  hold(tab, "2")
   expect described(tab, "Alder & 1st") == "maybe 2"
+}
+
+test "a key that's held acts once, unless it moves or goes through the history" {
+  set_time_limit(120s)
+  (held, pressed) = (open_game(), open_game(browser: "other"))
+  for (keys, presses) in [("p 1 3 t h 4 backspace", 1), ("ctrl+z ctrl+y right down", 2)] {
+    for key in keys.split(' ') {
+      hold(held, key)
+      for _ in 0..presses { pressed.press(key) }
+      expect held.screen() == pressed.screen()
+    }
+  }
 }
 
 test "a mark that's made twice is one step, and a restart can be undone" {

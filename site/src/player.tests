@@ -7,8 +7,8 @@ import ./rules/levels { PuzzleId }
 import ./rules/progress { Progress, Step }
 
 // Opens a puzzle, and selects its north-west corner, facing along Alder Boulevard.
-pub fn open_game(address: Str = "/") -> BrowserTab {
-  tab = open_tab(address)
+pub fn open_game(address: Str = "/", browser: Str = "tab") -> BrowserTab {
+  tab = open_tab(address, browser: browser)
   tab.set_frame_rate(5)
   wait_for_board(tab)
   if selected(tab) != "Alder & 1st" { tab.click("Alder & 1st") }
@@ -52,10 +52,12 @@ pub fn press_all(tab: BrowserTab, keys: Str) {
   for key in keys.split(' ') { tab.press(key) }
 }
 
-pub fn hold(tab: BrowserTab, key: Str, repeats: Int) {
-  tab.key_down(key)
-  for _ in 0..repeats { tab.key_repeat(key) }
-  tab.key_up(key)
+// Holds a key, such as "2" or "ctrl+z", until it has repeated once.
+pub fn hold(tab: BrowserTab, chord: Str) {
+  keys = chord.split('+').list()
+  for key in keys { tab.key_down(key) }
+  tab.key_repeat(keys[keys.size - 1])
+  for key in keys.reversed() { tab.key_up(key) }
 }
 
 // Which of the pictures' plain colors is at a point, in the coordinates of a frame this wide.
