@@ -26,7 +26,12 @@ const other_commands: List<Command<Action>> = [
 var listener = shortcuts.Listener()
 
 pub fn press(event: KeyEvent) {
-  match action_for(event) else return {
+  chosen = action_for(event) else return
+
+  // A number in pencil, P and T each undo themselves, so a held key would make them flicker.
+  may_repeat = chosen is :move(_, _) | :undo | :redo
+  if event.repeat and not may_repeat { return }
+  match chosen {
     :enter(value) => session.enter(value)
     :move(down, east) => {
       session.move_selection(down, east)
