@@ -125,7 +125,10 @@ pub fn release_fog(pointer: Int) {
 pub fn cancel_drag() { @held_fog = none }
 
 fn with_held_fog(take game: Game) -> Game {
-  if @held_fog is some(held) and held.depth is some(depth) { game.mark(:fog(held.row), :firm(depth)) }
+  if @held_fog is some(held) and held.depth is some(depth) {
+    game.mark(:fog(held.row), :firm(depth))
+  }
+
   game
 }
 
