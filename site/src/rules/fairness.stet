@@ -1,8 +1,8 @@
 // A player takes red to mean that they've gone wrong, and no red to mean that they haven't.
 import ./game { Game, winning_is_keeping_the_rules }
-import ./grid { Spot, Street }
-import ./outlook { look }
-import ./rules { fits_spot, fits_street, has_no_repeats, solves }
+import ./grid { Spot, Street, are_in_line }
+import ./outlook { End, look }
+import ./rules { differ_in_line, fits_spot, fits_street, has_no_repeats, solves }
 
 spec fn shows_red(game: Game) -> Bool {
   has_repeat = any spot: Spot { spot.is_in(game.size()) and game.is_repeated(spot) }
@@ -21,6 +21,33 @@ pub proof fn right_marks_are_never_red(game: Game) {
   }
 
   claim not shows_red(game)
+
+  // A street is judged only once it's fully marked, and then it's the answer's own street.
+  (city, answer) = (game.city(), game.puzzle.answer)
+  prove every street: Street {
+    every end: End {
+      if street.is_in(game.size()) { look(game, street, end).verdict != :missed }
+    }
+  } by {
+    prove fits_street(answer, game.puzzle.clues, street)
+    if look(game, street, end).verdict != :open {
+      prove city.roofs_on(street) == answer.roofs_on(street)
+      prove city.fogs_on(street) == answer.fogs_on(street)
+    }
+  }
+
+  // The answer repeats no height, so neither does any part of it.
+  prove every spot: Spot {
+    if spot.is_in(game.size()) { not game.is_repeated(spot) }
+  } by {
+    prove every other: Spot {
+      if other.is_in(game.size()) and other != spot and are_in_line(spot, other) {
+        answer.at(other) != answer.at(spot)
+      }
+    } by {
+      differ_in_line(answer, game.puzzle.clues, spot, other)
+    }
+  }
 }
 
 // Nobody is left with a full board, no win, and nothing to say why.

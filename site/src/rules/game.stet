@@ -12,7 +12,10 @@ pub fn Mark.value(self) -> Int? {
   if self is :firm(value) { value } else { none }
 }
 
+// The hints' claims are worded with this, so a slip here would otherwise change them too.
 pub fn Mark.has(self, value: Int) -> Bool {
+  claim result == (self == :firm(value) or (self is :pencil(values) and values.has(value)))
+
   match self {
     :blank => false
     :pencil(values) => values.has(value)
@@ -29,6 +32,10 @@ pub fn Mark.with_pencil(self, value: Int) -> Mark {
 
 // Whether a player could make this mark there. Their pencil marks are in order, with no repeats.
 fn Mark.suits(self, spot: Spot, size: CitySize) -> Bool {
+  claim every value: Int {
+    if result and @has(value) { spot.can_hold(value, size) }
+  }
+
   match self {
     :blank => true
     :pencil(values) =>
@@ -50,6 +57,13 @@ pub type Game { pub readonly puzzle: Puzzle, pub readonly marks: Chart<Mark> }
   }
 
 pub fn Game.new(take puzzle: Puzzle) -> Game {
+  // A new game gives away nothing but the signs.
+  claim every spot: Spot {
+    if spot.is_in(puzzle.size()) and puzzle.clues.sign_at(spot) is none {
+      result.marks.at(spot) == :blank
+    }
+  }
+
   marks = Chart.filled_by(puzzle.size(), spot => {
     if puzzle.clues.sign_at(spot) is some(height) { Mark.firm(height) } else { Mark.blank }
   })
@@ -105,6 +119,8 @@ pub fn Game.mark(edit self, spot: Spot, mark: Mark) {
     identical(self, old self)
   }
 
+  // No mark that's needed to win is ever refused.
+  claim if mark == :firm(@puzzle.answer.at(spot)) { @marks.at(spot) == mark }
   claim every other: Spot {
     if other.is_in(@size()) and other != spot { @marks.at(other) == (old @marks).at(other) }
   }
@@ -165,5 +181,9 @@ pub fn Game.is_used(self, spot: Spot, height: Int) -> Bool {
 
 // The spots that have no firm mark yet.
 pub fn Game.open_spots(self) -> List<Spot> {
+  claim every spot: Spot {
+    result.has(spot) == (spot.is_in(@size()) and @marks.at(spot) is not :firm(_))
+  }
+
   grid.spots(@size()).filter(spot => @marks.at(spot).value() is none)
 }

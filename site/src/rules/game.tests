@@ -1,3 +1,4 @@
+import ./levels { PuzzleId }
 import ./samples { first_answer, first_game }
 
 test "the game is won only once the fog is marked too, even where there's none" {
@@ -26,6 +27,24 @@ test "a pencil mark comes and goes" {
   expect Mark.pencil([1, 3]).with_pencil(3) == :pencil([1])
   expect Mark.pencil([1]).with_pencil(1) == :blank
   expect Mark.firm(2).with_pencil(4) == :pencil([4])
+}
+
+test "in the largest city, a number in pencil toggles just itself, whatever else is penciled" {
+  set_time_limit(120s)
+  var game = Game(PuzzleId { level: :soup, number: 1 }.puzzle())
+  for (spot, lowest) in [(Spot.roof(5, 5), 1), (Spot.fog(5), 0)] {
+    for bits in 0..64 {
+      penciled = List.filled_by(6, at => lowest + at).filter(it => (bits >> (it - lowest)) % 2 == 1)
+      for key in 0..=9 {
+        game.mark(spot, if bits == 0 { :blank } else { :pencil(penciled) })
+        game.mark(spot, game.marks.at(spot).with_pencil(key))
+        for value in 0..=9 {
+          is_toggled = value == key and lowest <= key < lowest + 6
+          expect game.marks.at(spot).has(value) == (penciled.has(value) != is_toggled)
+        }
+      }
+    }
+  }
 }
 
 test "a height is repeated along a row or a column, but fog and pencil marks never are" {

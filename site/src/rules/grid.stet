@@ -26,12 +26,14 @@ pub fn Spot.is_in(self, size: Int) -> Bool {
   }
 }
 
-// Heights run from 1 to the city's size. Fog runs from 0, and never covers the tallest building.
 pub fn Spot.lowest(self) -> Int {
   if self is :fog(_) { 0 } else { 1 }
 }
 
+// Heights run from 1 to the city's size. Fog runs from 0, and never covers the tallest building.
 pub fn Spot.can_hold(self, value: Int, size: CitySize) -> Bool {
+  claim result == if self is :fog(_) { 0 <= value < size } else { 1 <= value <= size }
+
   @lowest() <= value < @lowest() + size
 }
 

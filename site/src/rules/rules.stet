@@ -30,6 +30,11 @@ pub fn Clues.counts(self, street: Street) -> Counts {
 }
 
 pub fn Clues.sign_at(self, spot: Spot) -> Int? {
+  claim (result is none) == every sign in @signs { spot != :roof(sign.row, sign.column) }
+  claim if result is some(height) and spot is :roof(row, column) {
+    @signs.has(Sign { row, column, height })
+  }
+
   @signs.first_where(sign => sign.spot() == spot)?.height
 }
 
