@@ -62,6 +62,12 @@ pub fn Progress.note_step(edit self, id: PuzzleId, step: Step) -> Step {
 
   claim every code in old @solved { @solved.has(code) }
 
+  // A puzzle counts as solved just when it's been won, and only once.
+  spec was_solved = (old @solved).has(id.code())
+  claim @solved.has(id.code()) == (was_solved or result.after.is_won())
+  claim @solved.size
+    == (old @solved).size + (if result.after.is_won() and not was_solved { 1 } else { 0 })
+
   before = Game.resume(step.before.puzzle, @marks_for(id))
   after = step.taken_in(before)
   @marks[id.code()] = after.saved_marks()
