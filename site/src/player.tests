@@ -75,6 +75,8 @@ pub fn color_name(tab: BrowserTab, canvas: Str, frame_width: F64, x: F64, y: F64
     (185, 198, 255) => "pencil"
     (111, 224, 174) => "right"
     (255, 107, 122) => "wrong"
+    (196, 18, 47) => "crimson"
+    (255, 243, 205) => "sun"
     (200..=255, 170..=215, 110..=135) => "lamp"
     (125..=230, 135..=230, 170..=250) => "fog"
     (0..=95, 0..=105, 0..=155) => "night"

@@ -63,7 +63,7 @@ pub fn Picture.under(self, target: Str) -> (F64, F64) {
 pub fn Picture.color(self, x: F64, y: F64) -> Text { color_name(@tab, @canvas, @frame_width, x, y) }
 
 // Where to look for a line of text: its middle, the size of its font, and how wide it may be.
-pub data Line { x: F64, y: F64, size: F64, width: F64 }
+pub data Line { x: F64, y: F64, size: F64, width: F64, is_struck: Bool = false }
 
 // The digit that each word of a line begins with.
 pub fn Picture.digits(self, line: Line) -> List<Text> {
@@ -90,7 +90,9 @@ fn Picture.initials(self, line: Line) -> List<Shape> {
   var shapes = List<Shape>(), gap = slices_in_a_space, is_initial = false
   for across in 0..(line.width / step).to_int_clamped(0, 999) {
     slice = List.filled_by(shape_height, down => {
-      y = top + F64(down) * row_spacing_in_ems * line.size
+      // A strike covers the middle row, which is then read from just above it.
+      lift = if line.is_struck and down == shape_height / 2 { 0.75 } else { 0.0 }
+      y = top + (F64(down) - lift) * row_spacing_in_ems * line.size
       (@brightness(left + F64(across) * step, y) - background).abs() > least_contrast
     })
 

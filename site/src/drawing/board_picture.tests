@@ -67,6 +67,10 @@ test "each sign and firm height is drawn on a building that tall, and a repeat i
         (false, false) => "night"
       }
 
+    has_red_digit =
+      List.filled_by(16, at => board.color(x - 8.0 + F64(at), roof - 18.0)).has("crimson")
+    expect has_red_digit == (game.has_sign(spot) and game.is_repeated(spot))
+
     // A sign's glow tints its walls.
     if game.has_sign(spot) { continue }
     wall = x - 116.0 / F64(level.size) + 1.0
@@ -90,6 +94,15 @@ test "each firm depth is drawn on its gauge, with fog that deep along its boulev
       expect depth == 0 or board.color(air, surface + 0.1 * storey) == "fog"
       expect board.color(air, surface - 0.9 * storey) == "night"
     }
+  }
+}
+
+test "a gauge that's unmarked shows a question mark" {
+  set_time_limit(240s)
+  (board, game) = open_board(each(Level.haze, Level.soup), _ => :blank)
+  for row in 0..game.size() {
+    (x, y) = board.under(Spot.fog(row).title())
+    expect board.digits(Line { x, y: y - 6.0, size: 26.0, width: 22.0 }) == ["?"]
   }
 }
 
@@ -119,9 +132,7 @@ test "each pencil mark is drawn, and struck out just where its height is used" {
         y = middle.1 - 3.0 + 12.0 * F64(2 * down + 1 - lines.size)
         is_struck = board.color(x - 8.0, y) == "wrong"
         expect is_struck == game.is_used(spot, value)
-        if not is_struck {
-          expect board.digits(Line { x, y, size: 18.0, width: 16.0 }) == ["{value}"]
-        }
+        expect board.digits(Line { x, y, size: 18.0, width: 16.0, is_struck }) == ["{value}"]
       }
     }
   }

@@ -6,8 +6,9 @@ import ../rules/levels { Level, PuzzleId }
 
 with test_tabs
 
-// From one end: the heights of the roofs that count, the edge number, and the verdict's color.
-data Vista { roofs: List<Int>, wanted: Int, color: Text }
+// From one end: the heights of the roofs that count, the fog that the nearest of them stands in,
+// the edge number, and the verdict's color.
+data Vista { roofs: List<Int>, fog: Int, wanted: Int, color: Text }
 
 // Marks along a street of a level's first puzzle. A height of 0 stands for a 3 and a 5 in pencil.
 data Sample {
@@ -25,8 +26,8 @@ const samples: List<Sample> = [
     heights: [1, 2, 4, 3],
     depths: [0, 0, 0, 0],
     ends: [
-      Vista { roofs: [1, 2, 4], wanted: 1, color: "wrong" },
-      Vista { roofs: [3, 4], wanted: 3, color: "wrong" },
+      Vista { roofs: [1, 2, 4], fog: 0, wanted: 1, color: "wrong" },
+      Vista { roofs: [3, 4], fog: 0, wanted: 3, color: "wrong" },
     ],
   },
   Sample {
@@ -35,8 +36,8 @@ const samples: List<Sample> = [
     heights: [1, 3, 5, 2, 4],
     depths: [0, 3, 1, 2, 2],
     ends: [
-      Vista { roofs: [1, 5], wanted: 1, color: "wrong" },
-      Vista { roofs: [4, 5], wanted: 2, color: "right" },
+      Vista { roofs: [1, 5], fog: 0, wanted: 1, color: "wrong" },
+      Vista { roofs: [4, 5], fog: 2, wanted: 2, color: "right" },
     ],
   },
   Sample {
@@ -45,8 +46,18 @@ const samples: List<Sample> = [
     heights: [1, 3, 4, 0, 6, 2],
     depths: [1, 1, 1, 1, 1, 1],
     ends: [
-      Vista { roofs: [3, 4, 6], wanted: 1, color: "paper" },
-      Vista { roofs: [2, 6], wanted: 4, color: "paper" },
+      Vista { roofs: [3, 4, 6], fog: 1, wanted: 1, color: "paper" },
+      Vista { roofs: [2, 6], fog: 1, wanted: 4, color: "paper" },
+    ],
+  },
+  Sample {
+    level: :soup,
+    street: :avenue(0),
+    heights: [3, 1, 2, 4, 6, 5],
+    depths: [4, 0, 1, 2, 1, 3],
+    ends: [
+      Vista { roofs: [4, 6], fog: 2, wanted: 1, color: "wrong" },
+      Vista { roofs: [5, 6], fog: 3, wanted: 2, color: "right" },
     ],
   },
 ]
@@ -90,6 +101,40 @@ test "each end says how many roofs are seen and then how many are wanted, with a
   }
 }
 
+test "each end's window has the roofs that count, one above another, in the nearest one's fog" {
+  set_time_limit(240s)
+  sample = samples[each(0..samples.size)]
+  picture = open_street(sample)
+  for end, vista in sample.ends {
+    middle = [39.0, 481.0][end]
+    for storey in sample.all_heights() {
+      y = sample.y_at(F64(storey) - 0.17)
+      if storey <= vista.fog {
+        expect picture.color(middle + 35.0, y) != "night"
+      } else {
+        nearest = vista.roofs.first_where(it => it >= storey) else panic("the tallest is seen")
+        expect picture.color(middle + 35.0, y) == "night"
+        expect picture.color(middle, y) == "wall {nearest}"
+      }
+    }
+  }
+}
+
+test "the sun comes up when the puzzle is won, and goes when it no longer is" {
+  set_time_limit(240s)
+  id = PuzzleId { level: :haze, number: 1 }
+  answer = id.puzzle().answer
+  (tab, _) = open_marked(id, spot => if spot == :fog(0) { :blank } else { :firm(answer.at(spot)) })
+  tab.set_reduced_motion(each(false, true))
+  tab.click("Fog on Alder")
+  picture = Picture(tab, ".street canvas", 520.0)
+  for (key, is_won) in [("2", false), ("1", true), ("ctrl+z", false)] {
+    tab.press(key)
+    wait(3s)
+    expect (picture.color(388.0, 28.0) == "sun") == is_won
+  }
+}
+
 test "each lot has its marked height and its cross street written under it" {
   set_time_limit(240s)
   sample = samples[each(0..samples.size)]
@@ -99,8 +144,8 @@ test "each lot has its marked height and its cross street written under it" {
     expect picture.digits(Line { x, y: 270.0, size: 19.0, width: 18.0 })
       == [if height == 0 { "?" } else { "{height}" }]
     if sample.street is :avenue(_) {
-      expect picture.letters(Line { x, y: 291.0, size: 12.5, width: 66.0 })
-        == [["A", "B", "C", "D", "E"][at]]
+      expect picture.letters(Line { x, y: 291.0, size: 12.5, width: sample.lot_width() })
+        == [["A", "B", "C", "D", "E", "F"][at]]
     } else {
       expect picture.digits(Line { x, y: 291.0, size: 12.5, width: 30.0 }) == ["{at + 1}"]
     }
