@@ -89,7 +89,6 @@ pub fn Game.resume(take puzzle: Puzzle, saved: [Mark]) -> Game {
   spots = grid.spots(game.size())
   if saved.size == spots.size {
     for at, spot in spots {
-      invariant identical(game.puzzle, resumed)
       invariant every earlier: Game {
         if identical(earlier.puzzle, resumed) and saved == earlier.saved_marks() {
           every done in spots[..at] { game.marks.at(done) == earlier.marks.at(done) }

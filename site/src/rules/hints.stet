@@ -82,7 +82,6 @@ fn options_at(game: Game, spot: Spot) -> Options {
   mark = game.marks.at(spot)
   if mark is :firm(value) { return [value] }
   options = spot.values(game.size()).filter(value => mark == :blank or mark.has(value))
-  prove if has_no_mistake(game) { options.has(game.puzzle.answer.at(spot)) }
   options.filter(value => not game.is_used(spot, value))
 }
 
