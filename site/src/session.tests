@@ -139,3 +139,17 @@ test "the game can be played though its storage is damaged or full" {
   press_all(tab, "up 1 right 4")
   expect described(tab, "Alder & 1st") == "height 1" and described(tab, "Alder & 2nd") == "height 4"
 }
+
+// Each step is taken in the saved game, so that has to go on working when nothing reaches storage.
+test "marks and their history last for the visit, though nothing can ever be saved" {
+  tab = open_blank_tab()
+  tab.set_storage_full(true)
+  tab.visit("/")
+  wait_for_board(tab)
+  press_all(tab, "up 1 2 3 ctrl+z ctrl+z")
+  expect tab.is_visible("Your changes couldn't be saved on this device.")
+  tab.click("Next puzzle")
+  tab.back()
+  wait_for_board(tab)
+  expect described(tab, "Alder & 1st") == "height 1"
+}
