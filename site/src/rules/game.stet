@@ -178,6 +178,26 @@ pub fn Game.is_used(self, spot: Spot, height: Int) -> Bool {
   (@marks.roofs_on(:boulevard(row)) + @marks.roofs_on(:avenue(column))).has(:firm(height))
 }
 
+// A firm mark allows only itself. Any other spot allows its pencil marks, or everything if it's
+// blank, less the firm heights in its row and column.
+pub spec fn Game.allows(self, spot: Spot, value: Int) -> Bool {
+  match @marks.at(spot) {
+    :firm(own) => value == own
+    :pencil(values) => values.has(value) and not @is_used(spot, value)
+    :blank => spot.can_hold(value, @size()) and not @is_used(spot, value)
+  }
+}
+
+pub fn Game.options_at(self, spot: Spot) -> List<Int> {
+  require spot.is_in(@size())
+  claim every value: Int { result.has(value) == @allows(spot, value) }
+
+  mark = @marks.at(spot)
+  if mark is :firm(value) { return [value] }
+  options = spot.values(@size()).filter(value => mark == :blank or mark.has(value))
+  options.filter(value => not @is_used(spot, value))
+}
+
 // The spots that have no firm mark yet.
 pub fn Game.open_spots(self) -> List<Spot> {
   claim every spot: Spot {

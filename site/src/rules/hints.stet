@@ -64,7 +64,6 @@ fn mistake(game: Game) -> Hint? {
   Hint { street: :boulevard(spot.row()), words, marks: [(spot, :blank)] }
 }
 
-// What a spot's own marks allow, less the heights that its row and column have already used.
 fn options_at(game: Game, spot: Spot) -> Options {
   require spot.is_in(game.size())
   claim if has_no_mistake(game) { result.has(game.puzzle.answer.at(spot)) }
@@ -78,11 +77,7 @@ fn options_at(game: Game, spot: Spot) -> Options {
     differ_in_line(game.puzzle.answer, game.puzzle.clues, spot, other)
   }
 
-  prove spot.values(game.size()).has(game.puzzle.answer.at(spot))
-  mark = game.marks.at(spot)
-  if mark is :firm(value) { return [value] }
-  options = spot.values(game.size()).filter(value => mark == :blank or mark.has(value))
-  options.filter(value => not game.is_used(spot, value))
+  game.options_at(spot)
 }
 
 fn last_option(game: Game, known: Knowledge) -> Hint? {

@@ -1,7 +1,7 @@
-import random { Rng }
+import random
 import ./levels { Level, PuzzleId }
-import ./plain { Notes, values_at }
-import ./samples { first_game }
+import ./plain { notes_of, stands_on, values_at }
+import ./samples { first_game, partly_played }
 
 // A player may act on a hint's words alone. So what follows works out what each hint has to say,
 // from the plain deduction and with its own names for the streets.
@@ -20,27 +20,6 @@ fn street_name(street: Street) -> Text {
     :boulevard(row) => "{boulevards[row]} Boulevard"
     :avenue(column) => "{avenues[column]} Avenue"
   }
-}
-
-fn stands_on(spot: Spot, street: Street) -> Bool {
-  spot is :roof(row, column) and (street == :boulevard(row) or street == :avenue(column))
-}
-
-// What the player's marks allow, once each firm height is struck from its row and its column.
-fn notes_of(game: Game) -> Notes {
-  blank = plain.first_notes(game.puzzle.clues)
-  Map.of(blank.keys(), spot => {
-    own: List<Int> = match game.marks.at(spot) {
-      :firm(value) => return (spot, List.filled(1, value))
-      :pencil(values) => values
-      :blank => values_at(blank, spot)
-    }
-
-    :roof(row, column) = spot else return (spot, own)
-    rivals =
-      blank.keys().filter(it => stands_on(it, :boulevard(row)) or stands_on(it, :avenue(column)))
-    (spot, own.filter(height => rivals.all(rival => game.marks.at(rival) != :firm(height))))
-  })
 }
 
 fn expect_true_words(game: Game, hint: Hint) {
@@ -75,7 +54,7 @@ fn expect_true_words(game: Game, hint: Hint) {
 // A hint from a street's counts lists just the orders that fit, and marks just what they decide.
 fn expect_true_study(game: Game, hint: Hint) {
   (street, notes) = (hint.street, notes_of(game))
-  found = plain.study(notes, game.puzzle.clues, street, 720) else panic("no street has more orders")
+  found = plain.whole_study(notes, game.puzzle.clues, street)
   changed = notes.keys().filter(spot => values_at(found.left, spot) != values_at(notes, spot))
   expect hint.marks == changed.map(spot => match values_at(found.left, spot) {
     [value] => (spot, Mark.firm(value))
@@ -131,20 +110,6 @@ test "hints lead to the answer from any marks" (moves: List<(u8, u8, Bool)>) {
   }
 
   follow_hints(game, Level.haze.patience)
-}
-
-// Most of these marks are right, since a hint only erases a wrong one.
-fn partly_played(take game: Game, edit rng: Rng) -> Game {
-  share = rng.float()
-  for spot in grid.spots(game.size()) {
-    if not rng.chance(share) { continue }
-    (values, right) = (spot.values(game.size()), game.puzzle.answer.at(spot))
-    believed = if rng.chance(0.1) { values[rng.below(values.size)] } else { right }
-    weighed = values.filter(value => value == believed or rng.chance(0.4))
-    game.mark(spot, if rng.chance(0.4) { :firm(believed) } else { :pencil(weighed) })
-  }
-
-  game
 }
 
 test "hints finish a game that's partly played, at any level" {

@@ -1,5 +1,6 @@
 // Slow, plain versions of what README.md describes, for tests to compare with. They use the rules'
 // types, but none of the functions of the rules or the solver.
+import ./game { Game }
 import ./grid { Spot, Street }
 import ./rules { Clues, Counts }
 
@@ -82,6 +83,27 @@ pub fn first_notes(clues: Clues) -> Notes {
   notes
 }
 
+pub fn stands_on(spot: Spot, street: Street) -> Bool {
+  spot is :roof(row, column) and (street == :boulevard(row) or street == :avenue(column))
+}
+
+// What the player's marks allow, once each firm height is struck from its row and its column.
+pub fn notes_of(game: Game) -> Notes {
+  blank = first_notes(game.puzzle.clues)
+  Map.of(blank.keys(), spot => {
+    own: List<Int> = match game.marks.at(spot) {
+      :firm(value) => return (spot, List.filled(1, value))
+      :pencil(values) => values
+      :blank => values_at(blank, spot)
+    }
+
+    :roof(row, column) = spot else return (spot, own)
+    rivals =
+      blank.keys().filter(it => stands_on(it, :boulevard(row)) or stands_on(it, :avenue(column)))
+    (spot, own.filter(height => rivals.all(rival => game.marks.at(rival) != :firm(height))))
+  })
+}
+
 pub fn values_at(notes: Notes, spot: Spot) -> List<Int> {
   notes.get(spot) else panic("the spot is outside the city")
 }
@@ -116,6 +138,17 @@ pub fn study(notes: Notes, clues: Clues, street: Street, limit: Int) -> Study? {
   }
 
   Study { orders, left }
+}
+
+pub fn whole_study(notes: Notes, clues: Clues, street: Street) -> Study {
+  study(notes, clues, street, 720) else panic("no street has more orders")
+}
+
+// What's left of a player's marks, supposing that a street stands in this order.
+pub fn supposing(game: Game, street: Street, order: [Int]) -> Notes {
+  var notes = notes_of(game)
+  for at, lot in notes.keys().filter(spot => stands_on(spot, street)) { notes[lot] = [order[at]] }
+  whole_study(notes, game.puzzle.clues, street).left
 }
 
 fn orders_from(heights: [List<Int>]) -> List<List<Int>> {

@@ -124,7 +124,13 @@ pub fn counts_on(city: City, street: Street) -> Counts {
   require street.is_in(city.size())
   claim shows(city.roofs_on(street), city.fogs_on(street), result)
 
-  (heights, fogs) = (city.roofs_on(street), city.fogs_on(street))
+  counts_along(city.roofs_on(street), city.fogs_on(street))
+}
+
+pub fn counts_along(heights: [Int], fogs: [Int]) -> Counts {
+  require heights.size == fogs.size
+  claim shows(heights, fogs, result)
+
   Counts {
     from_start: count_seen(heights, fogs),
     from_end: count_seen(heights.reversed(), fogs.reversed()),

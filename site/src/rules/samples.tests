@@ -1,4 +1,5 @@
 // Cities that several files of tests use.
+import random { Rng }
 import ./game { Game }
 import ./grid { Chart }
 import ./levels { PuzzleId }
@@ -23,4 +24,18 @@ pub fn first_game() -> Game { Game(PuzzleId { level: :haze, number: 1 }.puzzle()
 
 pub fn first_answer() -> City {
   city_of([[1, 4, 2, 3], [4, 2, 3, 1], [2, 3, 1, 4], [3, 1, 4, 2]], [1, 0, 3, 2])
+}
+
+// Most of these marks are right, since little follows from a wrong one.
+pub fn partly_played(take game: Game, edit rng: Rng) -> Game {
+  share = rng.float()
+  for spot in grid.spots(game.size()) {
+    if not rng.chance(share) { continue }
+    (values, right) = (spot.values(game.size()), game.puzzle.answer.at(spot))
+    believed = if rng.chance(0.1) { values[rng.below(values.size)] } else { right }
+    weighed = values.filter(value => value == believed or rng.chance(0.4))
+    game.mark(spot, if rng.chance(0.4) { :firm(believed) } else { :pencil(weighed) })
+  }
+
+  game
 }

@@ -1,6 +1,6 @@
 // Deduction along one street. It lists the orders in which the street's buildings could still
 // stand, and drops each height and depth that none of them uses.
-import ./rules { Counts, has_no_repeats, shows }
+import ./rules { Counts, counts_along, has_no_repeats, shows }
 import ./sight { count_seen, deeper_shows_no_more }
 
 // The values that an unknown may still have.
@@ -47,6 +47,72 @@ pub fn Survey.orders(self) -> List<List<Int>> {
 
   ranges = @fogs[0].map(depth => @fog_range(0, depth))
   arrangements(@heights).filter(order => ranges.any(range => may_show(order, range, @counts)))
+}
+
+// Where two lists first differ, if they do, `a` has the lower number.
+pub spec fn is_no_later(a: [Int], b: [Int]) -> Bool {
+  a.size == b.size and every at in 0..a.size {
+    if a[..at] == b[..at] { a[at] <= b[at] }
+  }
+}
+
+// The least fog under which an order gives both counts: the least at the first building, then at
+// the second, and so on. Returns none if the street can't stand in that order.
+pub fn Survey.least_fog(self, order: [Int]) -> List<Int>? {
+  claim if result is some(least) { @allows(order, least) }
+  claim every fogs: List<Int> {
+    if @allows(order, fogs) { result is some(least) and is_no_later(least, fogs) }
+  }
+
+  if order.size != @heights.size { return none }
+  for at, height in order {
+    if not @heights[at].has(height) or order[..at].has(height) { return none }
+  }
+
+  @least_fog_from(order, [])
+}
+
+// The least such fog that begins with these depths.
+fn Survey.least_fog_from(self, order: [Int], start: [Int]) -> List<Int>? {
+  proved require is_among(order, @heights) and has_no_repeats(order)
+  proved require start.size <= @fogs.size and is_among(start, @fogs[..start.size])
+  claim if result is some(least) { @allows(order, least) and least[..start.size] == start }
+  claim every fogs: List<Int> {
+    if @allows(order, fogs) and fogs[..start.size] == start {
+      result is some(least) and is_no_later(least, fogs)
+    }
+  }
+
+  if @is_one_bank and start.any(depth => depth != start[0]) { return none }
+  if start.size == @fogs.size {
+    return if counts_along(order, start) == @counts { start } else { none }
+  }
+
+  // An avenue of six can have 46,656 fogs, so a start that can't give the counts is dropped at
+  // once.
+  options: List<Options> =
+    List.filled_by(@fogs.size, at => if at < start.size { [start[at]] } else { @fogs[at] })
+  if not may_show(order, range_of(options), @counts) { return none }
+  for depth in @fogs[start.size].sorted() {
+    if @least_fog_from(order, start + [depth]) is some(least) { return least }
+  }
+
+  none
+}
+
+// The street, supposing that its fog has this depth at one building.
+pub fn Survey.supposing(self, at: Int, depth: Int) -> Survey {
+  require 0 <= at < @fogs.size
+  claim identical(result.heights, @heights)
+  claim every heights: List<Int> {
+    every fogs: List<Int> {
+      result.allows(heights, fogs) == (@allows(heights, fogs) and fogs[at] == depth)
+    }
+  }
+
+  var fogs = copy @fogs
+  fogs[at].retain(other => other == depth)
+  Survey { ..self, fogs }
 }
 
 // What's left of the street once it's known to stand in one of these orders.
@@ -98,6 +164,14 @@ fn Survey.fog_range(self, supposed_at: Int, depth: Int) -> FogRange {
   options: List<Options> = List.filled_by(@fogs.size, at => {
     if @is_one_bank or at == supposed_at { [depth] } else { @fogs[at] }
   })
+
+  range_of(options)
+}
+
+fn range_of(options: [Options]) -> FogRange {
+  claim every fogs: List<Int> {
+    if is_among(fogs, options) { result.covers(fogs) }
+  }
 
   // A bank with no depths left belongs to no city, so any range will do for it.
   FogRange {

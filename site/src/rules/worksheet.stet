@@ -1,0 +1,79 @@
+// The orders that a street could stand in, taking the player's marks at their word.
+import ./game { Game }
+import ./grid { Chart, Street }
+import ./rules { has_no_repeats, shows }
+import ./solver
+import ./survey { Survey, is_no_later }
+
+pub const most_listed = 12
+
+// Whether the marks allow a street these heights and this fog, and together they give both counts.
+pub spec fn fits_under(game: Game, street: Street, heights: [Int], fogs: [Int]) -> Bool {
+  street.is_in(game.size())
+    and heights.size == game.size()
+    and has_no_repeats(heights)
+    and shows(heights, fogs, game.puzzle.clues.counts(street))
+    and every at in 0..game.size() {
+      game.allows(street.roof(at), heights[at])
+        and game.allows(street.fog(at), fogs[at])
+        and (street is :avenue(_) or fogs[at] == fogs[0])
+    }
+}
+
+pub spec fn fits(game: Game, street: Street, heights: [Int]) -> Bool {
+  any fogs: List<Int> { fits_under(game, street, heights, fogs) }
+}
+
+fn survey_of(game: Game, street: Street) -> Survey {
+  require street.is_in(game.size())
+  claim result.fogs.size == game.size()
+  claim every heights: List<Int> {
+    every fogs: List<Int> {
+      result.allows(heights, fogs) == fits_under(game, street, heights, fogs)
+    }
+  }
+
+  known = Chart.filled_by(game.size(), spot => game.options_at(spot))
+  solver.survey_of(known, game.puzzle.clues, street)
+}
+
+// Just the orders that fit, once each and in numerical order.
+fn orders_on(game: Game, street: Street) -> List<List<Int>> {
+  require street.is_in(game.size())
+  claim every heights: List<Int> { result.has(heights) == fits(game, street, heights) }
+  claim every later in 0..result.size {
+    every earlier in 0..later {
+      result[earlier] != result[later] and is_no_later(result[earlier], result[later])
+    }
+  }
+
+  found = survey_of(game, street)
+  found.orders().filter(order => found.least_fog(order) is not none)
+}
+
+pub data Worksheet { count: Int, listed: List<List<Int>> }
+
+pub fn Worksheet.new(game: Game, street: Street) -> Worksheet {
+  require street.is_in(game.size())
+  claim result.count == orders_on(game, street).size
+  claim if result.count <= 12 {
+    result.listed == orders_on(game, street)
+  } else {
+    result.listed.is_empty()
+  }
+
+  orders = orders_on(game, street)
+  Worksheet { count: orders.size, listed: if orders.size <= most_listed { orders } else { [] } }
+}
+
+// The depths at one building under which an order fits.
+pub fn depths_for(game: Game, street: Street, order: [Int], at: Int) -> List<Int> {
+  require street.is_in(game.size()) and 0 <= at < game.size()
+  claim every depth: Int {
+    result.has(depth)
+      == any fogs: List<Int> { fits_under(game, street, order, fogs) and fogs[at] == depth }
+  }
+
+  found = survey_of(game, street)
+  found.fogs[at].filter(depth => found.supposing(at, depth).least_fog(order) is not none)
+}
