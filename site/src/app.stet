@@ -7,13 +7,18 @@ import ./views/advice { Advice }
 import ./views/board { Board }
 import ./views/help { Help }
 import ./views/keypad { Keypad }
+import ./views/orders { Orders }
 import ./views/picker { Picker }
 import ./views/street_view { StreetView }
 
 view Page() {
   var shows_help = false
 
-  <div class="page dark" on.keydown={keyboard.press(event)}>
+  <div
+    class="page dark"
+    class.with-orders={session.shows_orders}
+    on.keydown={keyboard.press(event)}
+  >
     <header>
       <h1>"Skyline " <span>"in the Fog"</span></h1>
       <Picker/>
@@ -24,6 +29,7 @@ view Page() {
     <main>
       if session.current is some(game) and session.pictured is some(pictured) {
         <Board game={pictured}/>
+        if session.shows_orders { <Orders game={game}/> }
         <div class="beside">
           <StreetView game={pictured} has_grips={not game.is_won()}/>
           <Keypad game={game}/>

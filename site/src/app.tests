@@ -91,7 +91,7 @@ test "a number that's held a little too long still pencils its mark" {
 test "a key that's held acts once, unless it moves or goes through the history" {
   set_time_limit(120s)
   (held, pressed) = (open_game(), open_game(browser: "other"))
-  for (keys, presses) in [("p 1 3 t h 4 backspace", 1), ("ctrl+z ctrl+y right down", 2)] {
+  for (keys, presses) in [("p 1 3 t o h 4 backspace o", 1), ("ctrl+z ctrl+y right down", 2)] {
     for key in keys.split(' ') {
       hold(held, key)
       for _ in 0..presses { pressed.press(key) }

@@ -2,11 +2,22 @@
 import widgets/shortcuts { Command }
 import ./session
 import ./views/board
+import ./views/orders
 
-pub type Action = enter(Int) | move(down: i8, east: i8) | turn | pencil | erase | hint | undo | redo
+pub type Action =
+  | enter(Int)
+  | move(down: i8, east: i8)
+  | turn
+  | orders
+  | pencil
+  | erase
+  | hint
+  | undo
+  | redo
 
 pub const listed_commands: List<Command<Action>> = [
   Command { id: :turn, label: "Turn to the cross street", keys: "t" },
+  Command { id: :orders, label: "Open or close the worksheet", keys: "o" },
   Command { id: :pencil, label: "Pencil on or off", keys: "p" },
   Command { id: :erase, label: "Erase", keys: "backspace" },
   Command { id: :hint, label: "Hint", keys: "h" },
@@ -28,7 +39,7 @@ var listener = shortcuts.Listener()
 pub fn press(event: KeyEvent) {
   chosen = action_for(event) else return
 
-  // A number in pencil, P and T each undo themselves, so a held key would make them flicker.
+  // A number in pencil, O, P and T each undo themselves, so a held key would make them flicker.
   may_repeat = chosen is :move(_, _) | :undo | :redo
   if event.repeat and not may_repeat { return }
   match chosen {
@@ -38,6 +49,7 @@ pub fn press(event: KeyEvent) {
       Window.focus(board.spot_id(session.selection.spot))
     }
     :turn => session.turn_to(session.selection.cross_street())
+    :orders => orders.toggle()
     :pencil => session.toggle_pencil()
     :erase => session.erase()
     :hint => session.ask_for_hint()

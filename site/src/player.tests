@@ -31,6 +31,21 @@ pub fn open_marked(id: PuzzleId, mark_at: fn(Spot) -> Mark) -> (BrowserTab, Game
   (tab, game)
 }
 
+// Opens a puzzle's worksheet on a street, such as "Dogwood" or "3rd".
+pub fn open_orders(street: Str, address: Str = "/") -> BrowserTab {
+  tab = open_game(address: address)
+  tab.press("o")
+  turn_to(tab, street)
+  tab
+}
+
+pub fn turn_to(tab: BrowserTab, street: Str) {
+  tab.click(
+    street
+      + if street[0].is_digit() { " Avenue from the north" } else { " Boulevard from the west" }
+  )
+}
+
 pub fn wait_for_board(tab: BrowserTab) {
   expect becomes_true(10s, () => tab.is_visible(css(".board")))
 }

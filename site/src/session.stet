@@ -24,6 +24,7 @@ pub var puzzle_id = Progress {}.latest()
 pub var current: Game? = none
 pub var selection = Cursor {}
 pub var is_pencil = false
+pub var shows_orders = false
 pub var hint: Hint? = none
 var held_fog: HeldFog? = none
 var history = undo.History<Game>.new()
@@ -87,6 +88,10 @@ fn select(cursor: Cursor) {
   @selection = cursor
   @held_fog = none
 }
+
+pub fn open_orders() { @shows_orders = true }
+
+pub fn close_orders() { @shows_orders = false }
 
 pub fn toggle_pencil() { @is_pencil = not @is_pencil }
 

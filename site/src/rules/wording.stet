@@ -8,3 +8,6 @@ pub fn listed(numbers: [Int], conjunction: Str) -> Text {
 expect listed([4], "or") == "4"
 expect listed([1, 3], "or") == "1 or 3"
 expect listed([1, 3, 4], "and") == "1, 3 and 4"
+
+// An order of heights, as in "3 1 4 2".
+pub fn spaced(numbers: [Int]) -> Text { numbers.map(number => "{number}").join(" ") }

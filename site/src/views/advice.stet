@@ -2,6 +2,7 @@
 import icons { Icon }
 import ../rules/game { Game }
 import ../rules/hints { Hint }
+import ../rules/wording
 import ../session
 
 pub view Advice(game: Game) {
@@ -41,7 +42,7 @@ view Reasoning(hint: Hint) {
   if not hint.orders.is_empty() {
     <ul>
       for at, order in hint.orders key at {
-        <li>{order.map(height => "{height}").join(" ")}</li>
+        <li>{wording.spaced(order)}</li>
       }
     </ul>
   }

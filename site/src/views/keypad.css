@@ -3,6 +3,13 @@
   gap: 0.5rem;
 }
 
+header {
+  display: flex;
+  align-items: center;
+  justify-content: space-between;
+  gap: 0.5rem;
+}
+
 .prompt {
   margin: 0;
   color: var(--dim);

@@ -3,6 +3,7 @@ import icons { Icon }
 import ../rules/game { Game }
 import ../rules/grid { Spot }
 import ../session
+import ./orders { OrdersButton }
 
 pub view Keypad(game: Game) {
   live spot = session.selection.spot
@@ -10,7 +11,7 @@ pub view Keypad(game: Game) {
   live is_locked = game.has_sign(@spot) or game.is_won()
 
   <section class="panel keypad" aria-label="Marks">
-    <p class="prompt">{prompt(game, @spot)}</p>
+    <header><p class="prompt">{prompt(game, @spot)}</p><OrdersButton/></header>
     <div class="numbers" class.pencil={session.is_pencil} class.unsure={@mark is :pencil(_)}>
       for number in @spot.values(game.size()) {
         <button

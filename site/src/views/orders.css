@@ -1,0 +1,56 @@
+.orders {
+  display: grid;
+  grid-template: auto minmax(0, 1fr) / minmax(0, 1fr);
+  align-self: stretch;
+  gap: 0.5rem;
+}
+
+h2 {
+  margin: 0;
+  font-size: 1.05rem;
+  font-weight: 500;
+}
+
+p {
+  margin: 0;
+  color: var(--dim);
+  font-size: 0.8rem;
+}
+
+ul {
+  display: grid;
+  grid-template-columns: repeat(auto-fill, minmax(9.5rem, 1fr));
+  align-content: start;
+  gap: 0.25rem;
+  margin: 0;
+  padding: 0;
+  list-style: none;
+}
+
+li {
+  margin: 0;
+  border-radius: 8px;
+  background: var(--raised);
+}
+
+.heights {
+  font-size: 1.05rem;
+  font-weight: 600;
+  white-space: nowrap;
+}
+
+small {
+  display: block;
+  color: var(--dim);
+  font-size: 0.75rem;
+}
+
+.orders-button {
+  flex: none;
+  background: var(--raised);
+}
+
+.orders-button[aria-expanded="true"] {
+  background: var(--paper);
+  color: var(--night);
+}

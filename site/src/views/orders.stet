@@ -1,0 +1,66 @@
+// The worksheet for the selected street.
+import icons { Icon }
+import ../rules/game { Game }
+import ../rules/grid { Street }
+import ../rules/outlook
+import ../rules/wording
+import ../rules/worksheet { Worksheet }
+import ../session
+import ./board
+
+// The focus goes into the worksheet as it opens, and back to the board as it closes.
+pub fn toggle() {
+  if session.shows_orders {
+    session.close_orders()
+    Window.focus(board.spot_id(session.selection.spot))
+  } else {
+    session.open_orders()
+    Window.focus("orders")
+  }
+}
+
+pub view OrdersButton() {
+  <button class="small orders-button" aria-expanded={session.shows_orders} on.click={toggle()}>
+    <Icon name={icons.list_ordered}/>"Orders"
+  </button>
+}
+
+pub view Orders(game: Game) {
+  live street = session.selection.street()
+  live sheet = Worksheet(game, @street)
+
+  <section class="panel orders" id="orders" aria-label="Worksheet" tabindex="-1">
+    <header role="status">
+      <h2>{headline(@sheet.count, @street)}</h2>
+      <p>{explain(@sheet, @street)}</p>
+    </header>
+    <ul>
+      for order in @sheet.listed key wording.spaced(order) {
+        <Order game={game} street={@street} order={order}/>
+      }
+    </ul>
+  </section>
+}
+
+view Order(game: Game, street: Street, order: List<Int>) {
+  <li>
+    <span class="heights">{wording.spaced(order)}</span>
+    if street is :boulevard(_) {
+      <small>" depth {wording.listed(worksheet.depths_for(game, street, order, 0), "or")}"</small>
+    }
+  </li>
+}
+
+fn headline(count: Int, street: Street) -> Text {
+  match count {
+    0 => "No order fits {street.short_title()}"
+    1 => "1 order fits {street.short_title()}"
+    else => "{count} orders fit {street.short_title()}"
+  }
+}
+
+fn explain(sheet: Worksheet, street: Street) -> Text {
+  if sheet.count == 0 { return "Your marks rule them all out." }
+  if sheet.listed.is_empty() { return "They're listed at {worksheet.most_listed} or fewer." }
+  "Read from the {outlook.side_name(street, :start)}."
+}
