@@ -9,6 +9,7 @@ pub type Action =
   | move(down: i8, east: i8)
   | turn
   | orders
+  | end_trial
   | pencil
   | erase
   | hint
@@ -18,6 +19,7 @@ pub type Action =
 pub const listed_commands: List<Command<Action>> = [
   Command { id: :turn, label: "Turn to the cross street", keys: "t" },
   Command { id: :orders, label: "Open or close the worksheet", keys: "o" },
+  Command { id: :end_trial, label: "End a trial", keys: "escape" },
   Command { id: :pencil, label: "Pencil on or off", keys: "p" },
   Command { id: :erase, label: "Erase", keys: "backspace" },
   Command { id: :hint, label: "Hint", keys: "h" },
@@ -50,6 +52,7 @@ pub fn press(event: KeyEvent) {
     }
     :turn => session.turn_to(session.selection.cross_street())
     :orders => orders.toggle()
+    :end_trial => session.end_trial()
     :pencil => session.toggle_pencil()
     :erase => session.erase()
     :hint => session.ask_for_hint()

@@ -9,6 +9,7 @@ import ./rules/grid { Spot, Street }
 import ./rules/hints { Hint, next_hint }
 import ./rules/levels { Level, PuzzleId }
 import ./rules/progress { Progress, Step }
+import ./rules/worksheet { Trial, trial_of }
 
 // A bank of fog that a pointer is holding. Its mark isn't made until it's let go.
 data HeldFog {
@@ -25,6 +26,7 @@ pub var current: Game? = none
 pub var selection = Cursor {}
 pub var is_pencil = false
 pub var shows_orders = false
+pub var trial: Trial? = none
 pub var hint: Hint? = none
 var held_fog: HeldFog? = none
 var history = undo.History<Game>.new()
@@ -41,6 +43,13 @@ live requested_id = PuzzleId.from_code(router.query("puzzle") else "")
 // The selection is inside the city, and a hint that's showing is about the marks as they are now.
 tested claim if @current is some(game) { @selection.spot.is_in(game.size()) }
 tested claim if @hint is some(shown) { @current is some(game) and next_hint(game) == shown }
+
+// So is a trial, which is of the selected street, and lasts no longer than the worksheet is open.
+tested claim if @trial is some(shown) {
+  @shows_orders
+    and @current is some(game)
+    and trial_of(game, @selection.street(), shown.order) == shown
+}
 
 // The address says which puzzle is open, so that Back works and any puzzle can be sent as a link.
 task load_puzzle {
@@ -85,13 +94,25 @@ pub fn move_selection(down: i8, east: i8) {
 
 // Another street may have no grip for the fog that's held, so this drops it.
 fn select(cursor: Cursor) {
+  if cursor != @selection { end_trial() }
   @selection = cursor
   @held_fog = none
 }
 
 pub fn open_orders() { @shows_orders = true }
 
-pub fn close_orders() { @shows_orders = false }
+pub fn close_orders() {
+  @shows_orders = false
+  end_trial()
+}
+
+pub fn toggle_trial(order: [Int]) {
+  if @trial is some(shown) and shown.order == order { return end_trial() }
+  @trial = trial_of(@current else return, @selection.street(), order)
+  @held_fog = none
+}
+
+pub fn end_trial() { @trial = none }
 
 pub fn toggle_pencil() { @is_pencil = not @is_pencil }
 
@@ -192,9 +213,10 @@ fn keep(game: Game) {
   show(taken.after)
 }
 
-// A hint or a drag is about the marks that it began from, so it goes when they change.
+// A hint, a trial or a drag is about the marks that it began from, so it goes when they change.
 fn show(take game: Game?) {
   @current = game
   @hint = none
+  @trial = none
   @held_fog = none
 }

@@ -1,6 +1,7 @@
 // The orders that a street could stand in, taking the player's marks at their word.
 import ./game { Game }
 import ./grid { Chart, Street }
+import ./outlook { End, look }
 import ./rules { has_no_repeats, shows }
 import ./solver
 import ./survey { Survey, is_no_later }
@@ -76,4 +77,47 @@ pub fn depths_for(game: Game, street: Street, order: [Int], at: Int) -> List<Int
 
   found = survey_of(game, street)
   found.fogs[at].filter(depth => found.supposing(at, depth).least_fog(order) is not none)
+}
+
+// An order that's being tried. Its game is a copy to look at, with the order and its fog made firm.
+pub data Trial { order: List<Int>, fogs: List<Int>, game: Game }
+
+pub fn trial_of(game: Game, street: Street, order: [Int]) -> Trial? {
+  require street.is_in(game.size())
+  claim (result is not none) == fits(game, street, order)
+
+  // Its fog is the least that's allowed and gives both counts.
+  claim if result is some(trial) {
+    trial.order == order and fits_under(game, street, order, trial.fogs) and every fogs: List<Int> {
+      if fits_under(game, street, order, fogs) { is_no_later(trial.fogs, fogs) }
+    }
+  }
+
+  // The street view then has that order in that fog, and meets the count at each end.
+  claim if result is some(trial) {
+    identical(trial.game.puzzle, game.puzzle)
+      and trial.game.city().roofs_on(street) == order
+      and trial.game.city().fogs_on(street) == trial.fogs
+      and every end: End { look(trial.game, street, end).verdict == :met }
+  }
+
+  fogs = try survey_of(game, street).least_fog(order)
+  Trial { order, fogs, game: with_street(game, street, order, fogs) }
+}
+
+fn with_street(game: Game, street: Street, heights: [Int], fogs: [Int]) -> Game {
+  proved require fits_under(game, street, heights, fogs)
+  claim identical(result.puzzle, game.puzzle)
+  claim every at in 0..game.size() {
+    result.marks.at(street.roof(at)) == :firm(heights[at])
+      and result.marks.at(street.fog(at)) == :firm(fogs[at])
+  }
+
+  var built = copy game
+  for at, height in heights {
+    built.mark(street.roof(at), :firm(height))
+    built.mark(street.fog(at), :firm(fogs[at]))
+  }
+
+  built
 }

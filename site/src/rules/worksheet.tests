@@ -44,3 +44,11 @@ test "under any marks, a street has the orders and depths that the plain deducti
     }
   }
 }
+
+test "an avenue's trial has the least fog on Alder, then on Birch, and so on" {
+  expect trial_of(first_game(), :avenue(3), [1, 3, 2, 4])?.fogs == [0, 3, 0, 0]
+  var game = first_game()
+  game.mark(:fog(1), :pencil([1, 2]))
+  expect trial_of(game, :avenue(3), [1, 3, 2, 4])?.fogs == [1, 1, 0, 0]
+  expect trial_of(game, :avenue(3), [4, 3, 2, 1]) is none
+}

@@ -28,10 +28,35 @@ ul {
 }
 
 li {
+  display: flex;
   margin: 0;
   border-radius: 8px;
   background: var(--raised);
 }
+
+li button {
+  border-radius: 8px;
+  touch-action: manipulation;
+}
+
+.order {
+  display: grid;
+  flex: 1;
+  align-content: center;
+  gap: 0;
+  min-width: 0;
+  min-height: 2.5rem;
+  padding: 0 0 0 0.6rem;
+  line-height: 1.15;
+  text-align: left;
+}
+
+.order[aria-pressed="true"] {
+  background: var(--lamp);
+  color: var(--night);
+}
+
+.order[aria-pressed="true"] > * { color: inherit; }
 
 .heights {
   font-size: 1.05rem;
@@ -40,7 +65,6 @@ li {
 }
 
 small {
-  display: block;
   color: var(--dim);
   font-size: 0.75rem;
 }

@@ -43,12 +43,26 @@ pub view Orders(game: Game) {
 }
 
 view Order(game: Game, street: Street, order: List<Int>) {
+  live name = wording.spaced(order)
+  live depths = describe_depths(game, street, order)
+
   <li>
-    <span class="heights">{wording.spaced(order)}</span>
-    if street is :boulevard(_) {
-      <small>" depth {wording.listed(worksheet.depths_for(game, street, order, 0), "or")}"</small>
-    }
+    <button
+      class="plain order"
+      aria-label="Try {@name}"
+      aria-description={@depths}
+      aria-pressed={session.trial?.order == order}
+      on.click={session.toggle_trial(order)}
+    >
+      <span class="heights">{@name}</span>
+      if @depths is some(depths) { <small>" {depths}"</small> }
+    </button>
   </li>
+}
+
+fn describe_depths(game: Game, street: Street, order: [Int]) -> Text? {
+  if street is :avenue(_) { return none }
+  "depth " + wording.listed(worksheet.depths_for(game, street, order, 0), "or")
 }
 
 fn headline(count: Int, street: Street) -> Text {

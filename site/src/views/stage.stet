@@ -10,6 +10,13 @@ const drift_steps_per_second = 20.0
 
 pub fn game_scene() -> Scene? { Scene(try session.pictured, session.selection) }
 
+// A trial takes the place of the marks, but it wins nothing, so it can't bring the dawn.
+pub fn street_scene() -> Scene? {
+  marked = try game_scene()
+  trial = session.trial else return marked
+  Scene { ..Scene(trial.game, session.selection), dawn: marked.dawn }
+}
+
 // Draws each frame, in the coordinates of `frame`, for as long as the canvas is on the page.
 pub fn animate(
   canvas: HTMLCanvasElement,

@@ -33,6 +33,27 @@ ul {
 
 li { margin: 0; }
 
+.trying { box-shadow: inset 0 0 0 2px var(--lamp); }
+.trying ul { margin: 0; }
+
+.trial-label {
+  position: absolute;
+  top: 3%;
+  left: 50%;
+  padding: 0 0.6rem;
+  border-radius: 1rem;
+  background: var(--lamp);
+  color: var(--night);
+  font-weight: 600;
+  translate: -50%;
+}
+
+p {
+  margin: 0.4rem 0 0;
+  color: var(--lamp);
+  font-size: 0.85rem;
+}
+
 .grip {
   position: absolute;
   display: flex;

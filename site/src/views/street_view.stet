@@ -7,6 +7,7 @@ import ../rules/game { Game }
 import ../rules/grid { Street }
 import ../rules/outlook { End }
 import ../rules/wording
+import ../rules/worksheet { Trial }
 import ../session
 import ./stage
 
@@ -14,7 +15,7 @@ pub view StreetView(game: Game, has_grips: Bool) {
   live street = session.selection.street()
   live crossing = session.selection.cross_street()
 
-  <section class="panel street" aria-label="Street view">
+  <section class="panel street" class.trying={session.trial is not none} aria-label="Street view">
     <header>
       <h2>{@street.title()}</h2>
       <button class="ghost small" on.click={session.turn_to(@crossing)}>
@@ -32,12 +33,27 @@ pub view StreetView(game: Game, has_grips: Bool) {
     >
       <canvas
         aria-hidden="true"
-        on.mount={await stage.animate(element, frame, stage.game_scene, street_picture.draw)}
+        on.mount={await stage.animate(element, frame, stage.street_scene, street_picture.draw)}
       ></canvas>
-      if has_grips { <Grips game={game} street={@street}/> }
+      if session.trial is not none {
+        <span class="trial-label">"Trial"</span>
+      } else if has_grips {
+        <Grips game={game} street={@street}/>
+      }
+    </div>
+    <div role="status">
+      if session.trial is some(trial) { <p>{describe_trial(trial, @street)}</p> }
     </div>
     <ul>
-      for end in End.all { <li>{describe(game, @street, end)}</li> }
+      for end in End.all {
+        <li>
+          if session.trial is some(trial) {
+            {describe(trial.game, @street, end, "this trial shows")}
+          } else {
+            {describe(game, @street, end, "your marks show")}
+          }
+        </li>
+      }
     </ul>
   </section>
 }
@@ -62,9 +78,18 @@ view Grips(game: Game, street: Street) {
   }
 }
 
-fn describe(game: Game, street: Street, end: End) -> Text {
+fn describe_trial(trial: Trial, street: Street) -> Text {
+  fog = match street {
+    :boulevard(_) => "depth {trial.fogs[0]}"
+    :avenue(_) => "depths " + wording.listed(trial.fogs, "and")
+  }
+
+  "A trial of {wording.spaced(trial.order)}, at {fog}."
+}
+
+fn describe(game: Game, street: Street, end: End, source_shows: Str) -> Text {
   heights = game.city().roofs_on(street)
   seen = outlook.look(game, street, end).seen.map(at => heights[at])
   roofs = if seen.is_empty() { "no roofs" } else { "the " + wording.listed(seen, "and") }
-  "From the {outlook.side_name(street, end)}, your marks show {roofs}."
+  "From the {outlook.side_name(street, end)}, {source_shows} {roofs}."
 }
