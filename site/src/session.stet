@@ -4,7 +4,7 @@ import storage
 import worker
 import extra/undo
 import ./rules/cursor { Cursor }
-import ./rules/game { Game, Mark }
+import ./rules/game { Crossing, Game, Mark }
 import ./rules/grid { Spot, Street }
 import ./rules/hints { Hint, next_hint }
 import ./rules/levels { Level, PuzzleId }
@@ -63,15 +63,15 @@ task load_puzzle {
 
   // If the worker can't be loaded, as when the connection has gone, the page does the work itself.
   puzzle = (await worker.run(() => id.puzzle())) else id.puzzle()
-  game = Game.resume(puzzle, @saved.value.marks_for(id))
+  game = @saved.value.game_for(id, puzzle)
   select(Cursor.starting(game))
   show(game)
 }
 
-// Takes up another tab's marks on this puzzle. Undo would erase those, so its history goes.
+// Takes up another tab's marks and crossings here. Undo would erase those, so its history goes.
 fn adopt_saved_marks() {
   game = @current else return
-  theirs = Game.resume(game.puzzle, @saved.value.marks_for(@puzzle_id))
+  theirs = @saved.value.game_for(@puzzle_id, game.puzzle)
   if theirs == game { return }
   @history.clear()
   show(theirs)
@@ -174,6 +174,12 @@ fn make_marks(marks: [(Spot, Mark)]) {
   var game = copy @current else return
   if game.is_won() { return }
   for (spot, mark) in marks { game.mark(spot, mark) }
+  take_step(game)
+}
+
+pub fn set_crossed(crossing: Crossing, is_crossed: Bool) {
+  var game = copy @current else return
+  game.set_crossed(crossing, is_crossed)
   take_step(game)
 }
 

@@ -81,7 +81,7 @@ test "two tabs on one puzzle share their marks, and neither undoes the other's" 
 fn mark_unheard(tab: BrowserTab, spot: Spot, value: Int) {
   id = PuzzleId { level: :haze, number: 1 }
   var progress = json.decode<Progress>(tab.stored(:local, "progress") else "")
-  var game = Game.resume(first_game().puzzle, progress.marks_for(id))
+  var game = progress.game_for(id, first_game().puzzle)
   game.mark(spot, :firm(value))
   progress.marks[id.code()] = game.saved_marks()
   tab.store(:local, "progress", json.encode(progress), is_heard: false)

@@ -1,6 +1,6 @@
-// A puzzle, and the marks that a player has made on it.
+// A puzzle, and the marks and crossings that a player has made on it.
 import json { Json }
-import ./grid { Chart, CitySize, Spot, are_in_line }
+import ./grid { Chart, CitySize, Spot, Street, are_in_line }
 import ./puzzle { Puzzle }
 import ./rules { City, solves }
 
@@ -44,7 +44,15 @@ fn Mark.suits(self, spot: Spot, size: CitySize) -> Bool {
   }
 }
 
-pub type Game { pub readonly puzzle: Puzzle, pub readonly marks: Chart<Mark> }
+// An order that the player has crossed out on a street's worksheet.
+pub data Crossing { street: Street, order: List<Int> }
+pub Crossing is Json
+
+pub type Game {
+  pub readonly puzzle: Puzzle,
+  pub readonly marks: Chart<Mark>,
+  pub readonly crossings: Set<Crossing> = Set(),
+}
   claim @marks.size() == @puzzle.size()
   claim every spot: Spot {
     if spot.is_in(@marks.size()) { @marks.at(spot).suits(spot, @marks.size()) }
@@ -58,6 +66,7 @@ pub type Game { pub readonly puzzle: Puzzle, pub readonly marks: Chart<Mark> }
 
 pub fn Game.new(take puzzle: Puzzle) -> Game {
   // A new game gives away nothing but the signs.
+  claim result.crossings.is_empty()
   claim every spot: Spot {
     if spot.is_in(puzzle.size()) and puzzle.clues.sign_at(spot) is none {
       result.marks.at(spot) == :blank
@@ -72,8 +81,9 @@ pub fn Game.new(take puzzle: Puzzle) -> Game {
 }
 
 // Picks up a game from its `saved_marks`, leaving out any that a player couldn't have made.
-pub fn Game.resume(take puzzle: Puzzle, saved: [Mark]) -> Game {
+pub fn Game.resume(take puzzle: Puzzle, saved: [Mark], crossings: [Crossing]) -> Game {
   claim identical(result.puzzle, puzzle)
+  claim every crossing: Crossing { result.crossings.has(crossing) == crossings.has(crossing) }
 
   // Every mark that was saved comes back on its own spot.
   claim every earlier: Game {
@@ -99,10 +109,12 @@ pub fn Game.resume(take puzzle: Puzzle, saved: [Mark]) -> Game {
     }
   }
 
-  game
+  Game { ..game, crossings: Set.of(crossings) }
 }
 
 pub fn Game.saved_marks(self) -> List<Mark> { grid.spots(@size()).map(spot => @marks.at(spot)) }
+
+pub fn Game.saved_crossings(self) -> List<Crossing> { @crossings.keys() }
 
 pub fn Game.size(self) -> CitySize { @puzzle.size() }
 
@@ -125,6 +137,31 @@ pub fn Game.mark(edit self, spot: Spot, mark: Mark) {
   }
 
   if mark.suits(spot, @size()) and not @has_sign(spot) { @marks.set(spot, mark) }
+}
+
+// Crosses an order out, or restores it. A solved puzzle stays as it is.
+pub fn Game.set_crossed(edit self, crossing: Crossing, is_crossed: Bool) {
+  claim identical(@puzzle, old @puzzle) and identical(@marks, old @marks)
+  claim every other: Crossing {
+    @crossings.has(other)
+      == if other == crossing and not @is_won() { is_crossed } else { (old @crossings).has(other) }
+  }
+
+  if @is_won() { return }
+  if is_crossed { @crossings.add(crossing) } else { @crossings.swap_remove(crossing) }
+}
+
+// Makes the same changes to the crossings as lie between two other games.
+pub fn Game.cross_like(edit self, before: Game, after: Game) {
+  claim identical(@puzzle, old @puzzle) and identical(@marks, old @marks)
+  claim every crossing: Crossing {
+    is_changed = before.crossings.has(crossing) != after.crossings.has(crossing)
+    @crossings.has(crossing)
+      == if is_changed { after.crossings.has(crossing) } else { (old @crossings).has(crossing) }
+  }
+
+  @crossings.remove_all(before.crossings.difference(after.crossings))
+  @crossings.add_all(after.crossings.difference(before.crossings))
 }
 
 // The city as it's marked so far. Without a firm mark, a lot is empty and a boulevard is clear.

@@ -58,15 +58,16 @@ test "a height is repeated along a row or a column, but fog and pencil marks nev
     == [:roof(0, 0), :roof(1, 1), :roof(1, 3), :roof(3, 0)]
 }
 
-test "a game resumes from its marks" {
+test "a game resumes from its marks and crossings" {
   var game = first_game()
   game.mark(:roof(2, 1), :pencil([1, 3]))
   game.mark(:fog(3), :firm(0))
-  expect Game.resume(game.puzzle, game.saved_marks()) == game
+  game.set_crossed(Crossing { street: :avenue(2), order: [1, 3, 2, 4] }, true)
+  expect Game.resume(game.puzzle, game.saved_marks(), game.saved_crossings()) == game
 }
 
 test "marks that were saved by hand can't break a game" (saved: [Mark; 20]) {
-  game = Game.resume(first_game().puzzle, saved[..each(19, 20)])
+  game = Game.resume(first_game().puzzle, saved[..each(19, 20)], [])
   expect grid.spots(4).all(spot => game.marks.at(spot).suits(spot, 4))
   expect game.marks.at(:roof(3, 0)) == :firm(3)
 }
@@ -75,5 +76,5 @@ test "marks that were saved by hand can't break a game" (saved: [Mark; 20]) {
 test "saved pencil marks that repeat, or are out of order, are left out" {
   var saved = first_game().saved_marks()
   saved[0] = each(Mark.pencil([1, 1]), Mark.pencil([3, 1]))
-  expect Game.resume(first_game().puzzle, saved) == first_game()
+  expect Game.resume(first_game().puzzle, saved, []) == first_game()
 }

@@ -1,5 +1,6 @@
 // The shape of a city. Its rows are boulevards and its columns are avenues. There's a building at
 // each crossing, and a bank of fog along each boulevard.
+import json { Json }
 
 pub const max_size = 6
 
@@ -12,6 +13,7 @@ const avenue_names: List<Text> = ["1st", "2nd", "3rd", "4th", "5th", "6th"]
 pub type Spot = roof(row: Int, column: Int) | fog(row: Int)
 
 pub type Street = boulevard(row: Int) | avenue(column: Int)
+pub Street is Json
 
 pub fn Spot.row(self) -> Int {
   match self {

@@ -58,6 +58,22 @@ li button {
 
 .order[aria-pressed="true"] > * { color: inherit; }
 
+.cross {
+  flex: none;
+  width: 2.25rem;
+  height: auto;
+  padding: 0;
+  color: var(--dim);
+}
+
+.crossed {
+  background: none;
+  box-shadow: inset 0 0 0 1px var(--raised);
+  color: var(--dim);
+}
+
+s { text-decoration: line-through 2px var(--wrong); }
+
 .heights {
   font-size: 1.05rem;
   font-weight: 600;

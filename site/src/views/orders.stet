@@ -1,6 +1,6 @@
 // The worksheet for the selected street.
 import icons { Icon }
-import ../rules/game { Game }
+import ../rules/game { Crossing, Game }
 import ../rules/grid { Street }
 import ../rules/outlook
 import ../rules/wording
@@ -45,17 +45,29 @@ pub view Orders(game: Game) {
 view Order(game: Game, street: Street, order: List<Int>) {
   live name = wording.spaced(order)
   live depths = describe_depths(game, street, order)
+  live crossing = Crossing { street, order }
+  live is_crossed = game.crossings.has(@crossing)
 
-  <li>
+  <li class.crossed={@is_crossed}>
     <button
       class="plain order"
-      aria-label="Try {@name}"
+      aria-label={if @is_crossed { "Try {@name}, crossed out" } else { "Try {@name}" }}
       aria-description={@depths}
       aria-pressed={session.trial?.order == order}
       on.click={session.toggle_trial(order)}
     >
-      <span class="heights">{@name}</span>
+      <span class="heights">
+        if @is_crossed { <s>{@name}</s> } else { {@name} }
+      </span>
       if @depths is some(depths) { <small>" {depths}"</small> }
+    </button>
+    <button
+      class="ghost cross"
+      aria-label={if @is_crossed { "Restore {@name}" } else { "Cross out {@name}" }}
+      disabled={game.is_won()}
+      on.click={session.set_crossed(@crossing, not @is_crossed)}
+    >
+      <Icon name={if @is_crossed { icons.undo_2 } else { icons.x }}/>
     </button>
   </li>
 }
