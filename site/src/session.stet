@@ -160,13 +160,18 @@ fn with_held_fog(take game: Game) -> Game {
 
 pub fn ask_for_hint() {
   found = next_hint(@current else return) else return
-  select(Cursor { spot: found.marks[0].0 }.turned_to(found.street))
+  spot = if found.marks.is_empty() { @selection.spot } else { found.marks[0].0 }
+  select(Cursor { spot }.turned_to(found.street))
   @hint = found
 }
 
 pub fn take_hint() {
   found = @hint else return
-  make_marks(found.marks)
+  if found.restored is some(crossing) {
+    set_crossed(crossing, false)
+  } else {
+    make_marks(found.marks)
+  }
 }
 
 // A solved puzzle takes no marks, so that a stray key can't spoil it.

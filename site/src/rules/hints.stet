@@ -1,5 +1,5 @@
 // Finds the simplest next step from a player's marks. Only the search for mistakes sees the answer.
-import ./game { Game, Mark }
+import ./game { Crossing, Game, Mark }
 import ./grid { Chart, Spot, Street, are_in_line }
 import ./rules { differ_in_line, holds_each_height_once }
 import ./solver { Knowledge, admits }
@@ -12,7 +12,8 @@ pub data Hint {
   words: Text,
   orders: List<List<Int>> = [],  // These are listed after the words, if the reasoning needs them.
   marks: List<(Spot, Mark)>,
-} where not marks.is_empty()
+  restored: Crossing? = none,
+} where marks.is_empty() == (restored is not none)
 
 spec fn is_wrong(game: Game, spot: Spot) -> Bool {
   game.marks.at(spot) != :blank and not game.marks.at(spot).has(game.puzzle.answer.at(spot))
@@ -24,11 +25,20 @@ spec fn has_no_mistake(game: Game) -> Bool {
   }
 }
 
-// A hint erases only what's wrong, and never rules out the answer by its marks or by its orders.
+spec fn is_right_order_crossed(game: Game, street: Street) -> Bool {
+  street.is_in(game.size())
+    and game.crossings.has(Crossing { street, order: game.puzzle.answer.roofs_on(street) })
+}
+
+// A hint erases or restores only what's wrong, and never rules out the answer by its marks or by
+// its orders.
 spec fn Hint.is_true(self, game: Game) -> Bool {
   answer = game.puzzle.answer
   @street.is_in(game.size())
     and (@orders.is_empty() or @orders.has(answer.roofs_on(@street)))
+    and (@restored is none
+      or (is_right_order_crossed(game, @street)
+        and @restored == Crossing { street: @street, order: answer.roofs_on(@street) }))
     and every (spot, mark) in @marks {
       spot.is_in(game.size())
         and if mark == :blank { is_wrong(game, spot) } else { mark.has(answer.at(spot)) }
@@ -39,7 +49,14 @@ spec fn Hint.is_true(self, game: Game) -> Bool {
 pub fn next_hint(game: Game) -> Hint? {
   claim if result is some(hint) { hint.is_true(game) }
 
+  // It restores an order just when the answer's is crossed out, unless a mark is wrong too.
+  claim (result is some(hint) and hint.restored is not none)
+    == (has_no_mistake(game)
+      and not game.is_won()
+      and any street: Street { is_right_order_crossed(game, street) })
+
   if mistake(game) is some(hint) { return hint }
+  if wrong_crossing(game) is some(hint) { return hint }
   known = Chart.filled_by(game.size(), spot => options_at(game, spot))
   if last_option(game, known) is some(hint) { return hint }
   if last_place(game, known) is some(hint) { return hint }
@@ -64,6 +81,24 @@ fn mistake(game: Game) -> Hint? {
   Hint { street: :boulevard(spot.row()), words, marks: [(spot, :blank)] }
 }
 
+fn wrong_crossing(game: Game) -> Hint? {
+  claim if result is some(hint) { hint.is_true(game) and hint.restored is not none }
+  claim (result is none)
+    == (game.is_won() or every street: Street { not is_right_order_crossed(game, street) })
+
+  if game.is_won() { return none }
+  for street in grid.streets(game.size()) {
+    right = Crossing { street, order: game.puzzle.answer.roofs_on(street) }
+    if game.crossings.has(right) {
+      words = "Look again: {street.title()}'s right order is crossed out."
+      return Hint { street, words, marks: [], restored: right }
+    }
+  }
+
+  none
+}
+
+// With no mistake on the board, what the marks allow includes the answer.
 fn options_at(game: Game, spot: Spot) -> Options {
   require spot.is_in(game.size())
   claim if has_no_mistake(game) { result.has(game.puzzle.answer.at(spot)) }

@@ -150,3 +150,34 @@ test "once a street's heights are all marked, its hint is only about the fog" {
   expect hint.words == "With your marks, the counts on Cedar Boulevard need a fog depth of 3."
   expect hint.orders.is_empty() and hint.marks == [(:fog(2), :firm(3))]
 }
+
+test "the right order, crossed out, comes after a wrong mark and before any deduction" {
+  street = grid.streets(4)[each(0..8)]
+  var game = first_game()
+  right = Crossing { street, order: game.puzzle.answer.roofs_on(street) }
+  game.set_crossed(right, true)
+  hint = next_hint(game) else panic("the puzzle isn't solved")
+  expect hint.restored == right and hint.street == street
+  expect hint.words == "Look again: {street_name(street)}'s right order is crossed out."
+  game.mark(:fog(3), :firm(0))
+  expect next_hint(game)?.words == "Look again: the fog on Dogwood isn't 0."
+  for spot in grid.spots(4) { game.mark(spot, :firm(game.puzzle.answer.at(spot))) }
+  expect next_hint(game) is none
+}
+
+test "other hints ignore crossings" {
+  var clean = first_game(), crossed = first_game()
+  for street in grid.streets(4) {
+    for order in plain.whole_study(notes_of(clean), clean.puzzle.clues, street).orders {
+      crossed.set_crossed(Crossing { street, order }, order != clean.puzzle.answer.roofs_on(street))
+    }
+  }
+
+  while next_hint(clean) is some(hint) {
+    expect next_hint(crossed) == hint
+    for (spot, mark) in hint.marks {
+      clean.mark(spot, mark)
+      crossed.mark(spot, mark)
+    }
+  }
+}

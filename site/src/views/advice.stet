@@ -50,6 +50,7 @@ view Reasoning(hint: Hint) {
 
 fn hint_label(hint: Hint?) -> Str {
   shown = hint else return "Hint"
+  if shown.restored is not none { return "Restore it" }
   if shown.marks[0].1 == :blank { "Erase it" } else { "Mark it" }
 }
 

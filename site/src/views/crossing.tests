@@ -57,6 +57,18 @@ test "each crossing is a step, and Restart clears them all" {
   }
 }
 
+test "a hint shows the street whose right order is crossed out, and restores only that" {
+  tab = open_orders("Dogwood")
+  for order in dogwoods_orders { tab.click("Cross out {order}") }
+  turn_to(tab, "2nd")
+  tab.click("Hint")
+  expect tab.is_visible("Look again: Dogwood Boulevard's right order is crossed out.")
+  tab.click("Restore it")
+  expect struck(tab) == ["3 1 2 4", "3 4 1 2", "3 4 2 1"]
+  tab.click("Undo")
+  expect struck(tab) == dogwoods_orders
+}
+
 test "a crossing doesn't stop a win, and a solved puzzle takes none" {
   set_time_limit(120s)
   (tab, _) = open_marked(PuzzleId { level: :haze, number: 1 }, spot => {
