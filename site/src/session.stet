@@ -8,6 +8,7 @@ import ./rules/game { Crossing, Game, Mark }
 import ./rules/grid { Spot, Street }
 import ./rules/hints { Hint, next_hint }
 import ./rules/levels { Level, PuzzleId }
+import ./rules/marking { with_orders_marked }
 import ./rules/progress { Progress, Step }
 import ./rules/worksheet { Trial, trial_of }
 
@@ -186,6 +187,10 @@ pub fn set_crossed(crossing: Crossing, is_crossed: Bool) {
   var game = copy @current else return
   game.set_crossed(crossing, is_crossed)
   take_step(game)
+}
+
+pub fn mark_orders() {
+  take_step(with_orders_marked(@current else return, @selection.street()))
 }
 
 pub fn start_over() {

@@ -78,6 +78,23 @@ pub fn Street.roof(self, at: Int) -> Spot {
 // The fog that a building stands in is its boulevard's, whichever way it's looked at.
 pub fn Street.fog(self, at: Int) -> Spot { :fog(@roof(at).row()) }
 
+// How far along the street a lot or a bank of fog first comes, or none if it isn't on the street.
+pub fn Street.place_of(self, spot: Spot) -> Int? {
+  claim if result is some(at) {
+    @roof(at) == spot or @fog(at) == spot
+  } else {
+    every at: Int { @roof(at) != spot and @fog(at) != spot }
+  }
+
+  match (self, spot) {
+    (:boulevard(own), :roof(row, column)) if row == own => column
+    (:boulevard(own), :fog(row)) if row == own => 0
+    (:avenue(own), :roof(row, column)) if column == own => row
+    (:avenue(_), :fog(row)) => row
+    else => none
+  }
+}
+
 pub fn Street.crossing(self, at: Int) -> Street {
   if self is :boulevard(_) { :avenue(at) } else { :boulevard(at) }
 }

@@ -19,13 +19,13 @@ spec fn is_wrong(game: Game, spot: Spot) -> Bool {
   game.marks.at(spot) != :blank and not game.marks.at(spot).has(game.puzzle.answer.at(spot))
 }
 
-spec fn has_no_mistake(game: Game) -> Bool {
+pub spec fn has_no_mistake(game: Game) -> Bool {
   every spot: Spot {
     if spot.is_in(game.size()) { not is_wrong(game, spot) }
   }
 }
 
-spec fn is_right_order_crossed(game: Game, street: Street) -> Bool {
+pub spec fn is_right_order_crossed(game: Game, street: Street) -> Bool {
   street.is_in(game.size())
     and game.crossings.has(Crossing { street, order: game.puzzle.answer.roofs_on(street) })
 }

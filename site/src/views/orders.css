@@ -1,6 +1,6 @@
 .orders {
   display: grid;
-  grid-template: auto minmax(0, 1fr) / minmax(0, 1fr);
+  grid-template: auto minmax(0, 1fr) auto / minmax(0, 1fr);
   align-self: stretch;
   gap: 0.5rem;
 }
@@ -85,6 +85,18 @@ small {
   font-size: 0.75rem;
 }
 
+.mark-these {
+  min-height: 2.4rem;
+  border: 1px solid rgb(255 212 121 / 0.5);
+  background: none;
+  color: var(--lamp);
+}
+
+.mark-these:enabled:hover {
+  background: var(--lamp);
+  color: var(--night);
+}
+
 .orders-button {
   flex: none;
   background: var(--raised);
@@ -93,4 +105,11 @@ small {
 .orders-button[aria-expanded="true"] {
   background: var(--paper);
   color: var(--night);
+}
+
+/* Under the board, the worksheet is wide and low. */
+@media (width < 1100px) {
+  .orders { grid-template: auto minmax(0, 1fr) / minmax(0, 1fr) auto; }
+  .mark-these { grid-area: 1 / 2; }
+  ul { grid-column: span 2; }
 }

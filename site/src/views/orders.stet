@@ -2,6 +2,7 @@
 import icons { Icon }
 import ../rules/game { Crossing, Game }
 import ../rules/grid { Street }
+import ../rules/marking { with_orders_marked }
 import ../rules/outlook
 import ../rules/wording
 import ../rules/worksheet { Worksheet }
@@ -28,6 +29,7 @@ pub view OrdersButton() {
 pub view Orders(game: Game) {
   live street = session.selection.street()
   live sheet = Worksheet(game, @street)
+  live can_mark = with_orders_marked(game, @street) != game
 
   <section class="panel orders" id="orders" aria-label="Worksheet" tabindex="-1">
     <header role="status">
@@ -39,7 +41,16 @@ pub view Orders(game: Game) {
         <Order game={game} street={@street} order={order}/>
       }
     </ul>
+    <button class="mark-these" disabled={not @can_mark} on.click={mark_these()}>
+      "Mark these"
+    </button>
   </section>
+}
+
+// The button is off once it's been used, so it can't keep the focus.
+fn mark_these() {
+  session.mark_orders()
+  Window.focus("orders")
 }
 
 view Order(game: Game, street: Street, order: List<Int>) {
