@@ -15,9 +15,9 @@ fn open_board(level: Level, mark_at: fn(Spot) -> Mark) -> (Picture, Game) {
 
 // How far a lot's ground is below its middle, and how high a storey is.
 table measures(level: Level) -> (F64, F64) {
-  :haze          => (56.25, 22.94)
-  :mist or :murk => (42.6, 14.2)
-  :soup          => (33.5, 9.53)
+  :haze          => (56.25, 22.38)
+  :mist or :murk => (42.6, 12.44)
+  :soup          => (33.5, 7.33)
 }
 
 test "each count is drawn at its own end of its own street, and each street has its name" {
@@ -76,6 +76,20 @@ test "each sign and firm height is drawn on a building that tall, and a repeat i
     wall = x - 116.0 / F64(level.size) + 1.0
     expect board.color(wall, roof + 0.5 * storey) == "wall {height}"
     expect not board.color(wall, roof - 0.5 * storey).starts_with("wall")
+  }
+}
+
+test "the tallest building's plate stays inside its own row" {
+  set_time_limit(240s)
+  level = each(Level.haze, Level.mist, Level.soup)
+
+  // These all repeat, so their plates are red, and can be told from the road above.
+  (board, game) = open_board(level, _ => :firm(level.size))
+  for spot in grid.spots(level.size).filter(it => it is :roof(_, _) and not game.has_sign(it)) {
+    (x, y) = board.under(spot.title())
+    top = y - 273.0 / F64(level.size)
+    expect board.color(x + 12.0, top + 1.0) != "wrong"
+      and board.color(x + 12.0, top + 6.0) == "wrong"
   }
 }
 

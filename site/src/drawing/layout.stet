@@ -61,7 +61,9 @@ pub fn street_area(street: Street, size: Int) -> Area {
 
 pub fn above_road(area: Area) -> Area { Area { ..area, height: area.height - road_height } }
 
-// This leaves room for a sign on the tallest roof.
+// The tallest roof needs this much sky above it, to keep its number plate in its own row.
+const headroom = 35.0
+
 pub fn storey_height(size: Int) -> F64 {
-  (city.height / F64(size) * 0.76 - road_height) / F64(size)
+  (above_road(city.row(0, size)).height - headroom) / F64(size)
 }

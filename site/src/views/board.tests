@@ -7,9 +7,9 @@ fn color(tab: BrowserTab, x: F64, y: F64) -> Text {
   color_name(tab, css(".board canvas"), 740.0, x, y)
 }
 
-// In a city of four, lots are 132 wide and 136.5 apart, and a storey is 23 high.
+// In a city of four, lots are 132 wide and 136.5 apart, and a storey is 22.4 high.
 fn colors_across(tab: BrowserTab, row: Int, storeys_up: F64) -> List<Text> {
-  y = 218.5 + 136.5 * F64(row) - 23.0 * storeys_up
+  y = 218.5 + 136.5 * F64(row) - 22.4 * storeys_up
   [119.5, 251.5, 383.5, 515.5].map(x => color(tab, x, y))
 }
 
