@@ -10,15 +10,7 @@ import ./weather
 pub fn draw(pen: Pen, scene: Scene) {
   size = scene.game.size()
   for row in 0..size { draw_backdrop(pen, scene, row) }
-  if scene.dawn == 0.0 {
-    paint.fill(
-      pen,
-      layout.street_area(scene.cursor.street(), size),
-      "rgb(140 165 255 / 0.2)",
-      radius: 14.0,
-    )
-  }
-
+  light_street(pen, scene)
   for row in 0..size { draw_boulevard(pen, scene, row) }
   paint.write(pen, "Fog", layout.gauges.middle_x(), layout.gauges.y - 14.0, 17.0, paint.muted)
   for street in grid.streets(size) {
@@ -31,6 +23,13 @@ pub fn draw(pen: Pen, scene: Scene) {
   }
 
   for spot in grid.spots(size) { draw_mark(pen, scene, spot) }
+}
+
+// The tint is faint against the morning sky, so at dawn the street gets an edge too.
+fn light_street(pen: Pen, scene: Scene) {
+  area = layout.street_area(scene.cursor.street(), scene.game.size())
+  paint.fill(pen, area, "rgb(140 165 255 / 0.2)", radius: 14.0)
+  paint.outline(pen, area, paint.mist(scene.dawn), 14.0, 2.0)
 }
 
 fn draw_backdrop(pen: Pen, scene: Scene, row: Int) {

@@ -1,5 +1,7 @@
 import test_tabs { BrowserTab, css, wait }
-import ../player { color_name, open_game, press_all, selected }
+import ../player { color_name, open_game, open_marked, press_all, selected, turn_to }
+import ../rules/levels { PuzzleId }
+import ../rules/samples { first_answer }
 
 with test_tabs
 
@@ -69,4 +71,22 @@ test "the avenues' counts are drawn alike just where they're the same number" {
   drawn = [50.0, 667.0].flat_map(y => [146.0, 278.0, 410.0, 542.0].map(x => digit_at(tab, x, y)))
   counts = [1, 1, 3, 2, 2, 1, 1, 1]
   expect drawn.map(digit => drawn.find(digit)) == counts.map(count => counts.find(count))
+}
+
+test "on a solved board, the selected avenue is lit from end to end" {
+  set_time_limit(120s)
+  (tab, _) =
+    open_marked(PuzzleId { level: :haze, number: 1 }, spot => :firm(first_answer().at(spot)))
+  scale = tab.bounding_box(css(".board")).width / 740.0
+  [unlit, lit] = ["1st", "3rd"].map(avenue => {
+    turn_to(tab, avenue)
+    wait(400ms)
+
+    // These are beside each of 3rd Avenue's counts, and in the sky of each of its lots.
+    [50.0, 110.0, 246.0, 383.0, 520.0, 667.0].map(
+      y => tab.color_at(css(".board canvas"), 356.0 * scale, y * scale)
+    )
+  }) else panic("two avenues were selected")
+
+  for at, light in lit { expect light.b > unlit[at].b + 10 }
 }
