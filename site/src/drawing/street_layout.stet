@@ -13,6 +13,9 @@ const tallest_height = 196.0
 // A grip floats on the fog, which laps this much of a storey over the roofs that it hides.
 const grip_lift = 0.25
 
+// This fits between the buildings in a city of six.
+pub const grip_width = 21.0
+
 pub fn window(end: End) -> Area {
   Area {
     ..side,
@@ -23,12 +26,22 @@ pub fn window(end: End) -> Area {
 
 pub fn storey_height(size: Int) -> F64 { tallest_height / F64(size) }
 
+pub fn walls(at: Int, size: Int, storeys: F64) -> Area {
+  lot = side.column(at, size)
+  lot.standing(lot.width * 0.6, storeys * storey_height(size))
+}
+
 // The row of each bank of fog that a street passes through, and the air that the bank lies in.
 pub fn banks(street: Street, size: Int) -> List<(Int, Area)> {
   match street {
     :boulevard(row) => [(row, side)]
     :avenue(_) => List.filled_by(size, row => (row, side.column(row, size)))
   }
+}
+
+// A grip keeps to the gap before its bank's first building, so that it covers none.
+pub fn grip_left(street: Street, row: Int, size: Int) -> F64 {
+  walls(if street is :avenue(_) { row } else { 0 }, size, 0.0).x - 1.0 - grip_width
 }
 
 pub fn grip_y(depth: Int, size: Int) -> F64 {

@@ -31,9 +31,7 @@ fn draw_sky(pen: Pen, scene: Scene) {
 }
 
 fn walls_of(scene: Scene, street: Street, at: Int) -> Area {
-  size = scene.game.size()
-  lot = side.column(at, size)
-  lot.standing(lot.width * 0.6, scene.levels.at(street.roof(at)) * storey_height(size))
+  street_layout.walls(at, scene.game.size(), scene.levels.at(street.roof(at)))
 }
 
 fn draw_lot(pen: Pen, scene: Scene, street: Street, at: Int) {

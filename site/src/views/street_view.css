@@ -54,26 +54,33 @@ p {
   font-size: 0.85rem;
 }
 
+/* Its round side is away from its own building. */
 .grip {
   position: absolute;
   display: flex;
+  flex-direction: column;
   align-items: center;
-  padding: 0.05rem 0.15rem 0.05rem 0.4rem;
-  border-radius: 1rem;
+  padding: 0.1rem 0 0.15rem;
+  border-radius: 0.6rem 2px 2px 0.6rem;
   background: var(--raised);
-  box-shadow: 0 0 0 1px var(--dim);
+  box-shadow: inset 0 0 0 1px var(--dim);
   font-size: 0.75rem;
-  line-height: 1.25;
+  line-height: 1;
   font-weight: 600;
-  translate: -50% -50%;
+  translate: 0 -50%;
   cursor: ns-resize;
   touch-action: none;
+}
+
+.grip :global(svg) {
+  width: 0.7rem;
+  height: 0.7rem;
 }
 
 /* This gives a finger more to aim at. */
 .grip::before {
   position: absolute;
-  inset: -0.6rem -0.25rem;
+  inset: -0.6rem;
   content: "";
 }
 

@@ -60,14 +60,14 @@ pub view StreetView(game: Game, has_grips: Bool) {
 
 // Each bank has a grip to drag it up and down by. The keypad does the same job for the keyboard.
 view Grips(game: Game, street: Street) {
-  for (row, air) in street_layout.banks(street, game.size()) key row {
+  for (row, _) in street_layout.banks(street, game.size()) key row {
     depth = game.marks.at(:fog(row)).value()
-    x = if street is :avenue(_) { air.middle_x() } else { air.x }
     <span
       class="grip"
       aria-hidden="true"
       data-tip="Drag to raise or lower the fog"
-      style.left="{100.0 * x / frame.width}%"
+      style.left="{100.0 * street_layout.grip_left(street, row, game.size()) / frame.width}%"
+      style.width="{100.0 * street_layout.grip_width / frame.width}%"
       style.top="{100.0 * street_layout.grip_y(depth else 0, game.size()) / frame.height}%"
       on.pointerdown={if event.button == 0 { session.grab_fog(event.id, row, event.client_y) }}
       // With this, the grip follows the pointer even outside the picture.

@@ -1,5 +1,5 @@
-import test_tabs { BrowserTab, css, wait }
-import ../player { color_name, described, mark, open_game, press_all }
+import test_tabs { BoundingBox, BrowserTab, css, wait }
+import ../player { color_name, described, mark, open_game, press_all, turn_to }
 
 with test_tabs
 
@@ -160,4 +160,27 @@ test "a drag that's interrupted leaves no mark" {
   }
 
   expect described(tab, "Fog on Cedar") == "depth 1"
+}
+
+// Each building takes the middle three fifths of its lot, and is 62 wide when seen head on.
+test "no grip is in front of a building, on a laptop or a phone" {
+  set_time_limit(120s)
+  (address, size) = each(("/?puzzle=haze-1", 4), ("/?puzzle=soup-1", 6))
+  tab = open_game(address: address)
+  lot = 352.0 / F64(size)
+  walls = List.filled_by(size, at => (84.0 + (F64(at) + 0.2) * lot, 0.6 * lot))
+    + [(8.0, 62.0), (450.0, 62.0)]
+  for (width, height) in [(1280, 800), (390, 700)] {
+    tab.resize(width, height)
+    for (street, count) in [("Birch", 1), ("2nd", size)] {
+      turn_to(tab, street)
+      (picture, grips) = (tab.bounding_box(css(".street canvas")), tab.bounding_boxes(css(".grip")))
+      expect grips.size == count
+      scale = picture.width / 520.0
+      for (x, across) in walls {
+        building = BoundingBox { ..picture, x: picture.x + x * scale, width: across * scale }
+        expect not grips.any(grip => grip.overlaps(building))
+      }
+    }
+  }
 }
