@@ -60,6 +60,8 @@ h1 span {
 .segmented { background: var(--panel); }
 .segmented [aria-pressed="true"] { background: #333e7a; }
 
+.switcher { display: none; }
+
 .stepper {
   display: flex;
   align-items: center;
@@ -120,12 +122,37 @@ main {
   :root { font-size: 118.75%; }
 }
 
+/* A phone's window has the whole board, one panel, and the buttons that choose the panel. */
 @media (max-width: 760px) {
-  .page { padding: 0 0.5rem 1rem; }
-  main { grid-template-columns: minmax(0, 1fr); gap: 0.5rem; }
-  .page > header { gap: 0.25rem; }
+  .page {
+    display: grid;
+    grid-template: auto minmax(0, 1fr) / minmax(0, 1fr);
+    height: var(--height);
+    padding: 0 0.5rem 0.25rem;
+    --height: max(100dvh, 36rem);
+  }
+
+  main { grid-template: auto minmax(0, 1fr) auto / minmax(0, 1fr); align-items: stretch; gap: 0.25rem; }
+  .page > header { gap: 0.15rem 0.25rem; padding: 0.15rem 0 0.25rem; }
   .page > header .segmented { order: 1; width: 100%; }
   .segmented button { flex: 1 1 auto; padding-inline: 0.2rem; font-size: 0.8rem; }
-  .panel { padding: 0.6rem; }
-  .keypad { order: -1; }
+
+  .board {
+    justify-self: center;
+    width: min(100%, (var(--height) - 21.6rem) * var(--board-shape));
+  }
+
+  .beside { display: contents; }
+  .panel { padding: 0.4rem 0.6rem; }
+
+  main:not(.front-keypad) .panel.keypad,
+  main:not(.front-street) .panel.street,
+  main:not(.front-orders) .panel.orders { display: none; }
+
+  /* The advice is only clipped, so that a screen reader still announces a hint or a win. */
+  main:not(.front-advice) .panel.advice { position: fixed; clip-path: inset(50%); }
+  main:not(.front-advice) .advice button { display: none; }
+
+  .switcher { display: flex; width: 100%; }
+  .switcher button { flex-basis: 0; height: 2.15rem; font-size: 0.9rem; }
 }

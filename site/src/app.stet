@@ -10,6 +10,7 @@ import ./views/keypad { Keypad }
 import ./views/orders { Orders }
 import ./views/picker { Picker }
 import ./views/street_view { StreetView }
+import ./views/switcher { Switcher }
 
 view Page() {
   var shows_help = false
@@ -26,7 +27,7 @@ view Page() {
         <Icon name={icons.circle_question_mark}/><span class="wide-only">"How to play"</span>
       </button>
     </header>
-    <main>
+    <main class="front-{session.in_front.name}">
       if session.current is some(game) and session.pictured is some(pictured) {
         <Board game={pictured}/>
         if session.shows_orders { <Orders game={game}/> }
@@ -35,6 +36,7 @@ view Page() {
           <Keypad game={game}/>
           <Advice game={game}/>
         </div>
+        <Switcher/>
       } else {
         <p class="loading" role="status">"The fog is rolling in…"</p>
       }

@@ -52,7 +52,7 @@ pub fn press(event: KeyEvent) {
     }
     :turn => session.turn_to(session.selection.cross_street())
     :orders => orders.toggle()
-    :end_trial => session.end_trial()
+    :end_trial => orders.leave_trial()
     :pencil => session.toggle_pencil()
     :erase => session.erase()
     :hint => session.ask_for_hint()

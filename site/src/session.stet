@@ -20,6 +20,13 @@ data HeldFog {
   depth: Int? = none,  // This is none until it has moved, so that a click marks nothing.
 }
 
+pub table Panel | title: Str {
+  keypad        | "Keypad"
+  street        | "Street"
+  orders        | "Orders"
+  advice        | "Hints"
+}
+
 pub var puzzle_id = Progress {}.latest()
 
 // This is none while the puzzle is being made.
@@ -27,6 +34,7 @@ pub var current: Game? = none
 pub var selection = Cursor {}
 pub var is_pencil = false
 pub var shows_orders = false
+pub var in_front = Panel.keypad  // A phone shows only this one.
 pub var trial: Trial? = none
 pub var hint: Hint? = none
 var held_fog: HeldFog? = none
@@ -52,6 +60,8 @@ tested claim if @trial is some(shown) {
     and trial_of(game, @selection.street(), shown.order) == shown
 }
 
+tested claim @in_front != :orders or @shows_orders
+
 // The address says which puzzle is open, so that Back works and any puzzle can be sent as a link.
 task load_puzzle {
   restart on @requested_id
@@ -59,6 +69,7 @@ task load_puzzle {
   id = @requested_id else return router.replace("?puzzle={@saved.value.latest().code()}")
   @puzzle_id = id
   show(none)
+  if @in_front == :advice { @in_front = :keypad }
   @history.clear()
   @saved.change(progress => progress.note_opened(id))
 
@@ -100,10 +111,14 @@ fn select(cursor: Cursor) {
   @held_fog = none
 }
 
-pub fn open_orders() { @shows_orders = true }
+pub fn bring_forward(panel: Panel) {
+  @in_front = panel
+  if panel == :orders { @shows_orders = true }
+}
 
 pub fn close_orders() {
   @shows_orders = false
+  if @in_front == :orders { @in_front = :keypad }
   end_trial()
 }
 
@@ -111,6 +126,7 @@ pub fn toggle_trial(order: [Int]) {
   if @trial is some(shown) and shown.order == order { return end_trial() }
   @trial = trial_of(@current else return, @selection.street(), order)
   @held_fog = none
+  bring_forward(:street)
 }
 
 pub fn end_trial() { @trial = none }
@@ -164,6 +180,7 @@ pub fn ask_for_hint() {
   spot = if found.marks.is_empty() { @selection.spot } else { found.marks[0].0 }
   select(Cursor { spot }.turned_to(found.street))
   @hint = found
+  bring_forward(:advice)
 }
 
 pub fn take_hint() {
@@ -231,6 +248,7 @@ fn keep(game: Game) {
 
 // A hint, a trial or a drag is about the marks that it began from, so it goes when they change.
 fn show(take game: Game?) {
+  if game is some(shown) and shown.is_won() { bring_forward(:advice) }
   @current = game
   @hint = none
   @trial = none

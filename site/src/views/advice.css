@@ -54,3 +54,8 @@ button:hover,
   background: var(--lamp);
   color: var(--night);
 }
+
+@media (max-width: 760px) {
+  .advice { gap: 0.3rem; line-height: 1.35; }
+  [role="status"] { overflow-y: auto; }
+}

@@ -1,5 +1,6 @@
 .keypad {
   display: grid;
+  align-content: center;
   gap: 0.5rem;
 }
 

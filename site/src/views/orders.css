@@ -42,7 +42,7 @@ li button {
 .order {
   display: grid;
   flex: 1;
-  align-content: center;
+  place-content: center start;
   gap: 0;
   min-width: 0;
   min-height: 2.5rem;
@@ -50,13 +50,6 @@ li button {
   line-height: 1.15;
   text-align: left;
 }
-
-.order[aria-pressed="true"] {
-  background: var(--lamp);
-  color: var(--night);
-}
-
-.order[aria-pressed="true"] > * { color: inherit; }
 
 .cross {
   flex: none;
@@ -72,7 +65,14 @@ li button {
   color: var(--dim);
 }
 
-s { text-decoration: line-through 2px var(--wrong); }
+s { text-decoration: line-through 1.5px var(--wrong); }
+
+li:has([aria-pressed="true"]) {
+  --dim: var(--night);
+  --wrong: #c4122f;
+  background: var(--lamp);
+  color: var(--night);
+}
 
 .heights {
   font-size: 1.05rem;
@@ -112,4 +112,18 @@ small {
   .orders { grid-template: auto minmax(0, 1fr) / minmax(0, 1fr) auto; }
   .mark-these { grid-area: 1 / 2; }
   ul { grid-column: span 2; }
+}
+
+@media (max-width: 760px) {
+  .orders { gap: 0.3rem; }
+  .orders-button { display: none; }
+  header { line-height: 1.2; }
+  ul { grid-template-columns: repeat(auto-fill, minmax(6.5rem, 1fr)); gap: 0.2rem; overflow: auto; }
+  li button { outline-offset: -2px; }
+  .order { min-height: 2.35rem; padding-left: 0.35rem; }
+  .heights { font-size: 0.9rem; }
+
+  /* A long list of depths runs on under the cross. */
+  small { font-size: 0.7rem; white-space: nowrap; }
+  .cross { position: relative; width: 2rem; padding-bottom: 0.75rem; }
 }

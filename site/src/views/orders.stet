@@ -10,14 +10,37 @@ import ../session
 import ./board
 
 // The focus goes into the worksheet as it opens, and back to the board as it closes.
+pub fn open() {
+  session.bring_forward(:orders)
+  Window.focus(if session.trial is some(trial) { order_id(trial.order) } else { "orders" })
+}
+
+pub fn close() {
+  session.close_orders()
+  Window.focus(board.spot_id(session.selection.spot))
+}
+
 pub fn toggle() {
-  if session.shows_orders {
-    session.close_orders()
-    Window.focus(board.spot_id(session.selection.spot))
-  } else {
-    session.open_orders()
-    Window.focus("orders")
-  }
+  if session.shows_orders { close() } else { open() }
+}
+
+// Ends a trial, and goes back to its order in the list.
+pub fn leave_trial() {
+  if session.trial is none { return }
+  open()
+  session.end_trial()
+}
+
+// On a phone, a trial hides the list, so the focus goes to the button that leads back.
+fn choose(order: [Int]) {
+  session.toggle_trial(order)
+  if session.trial is not none { Window.focus("back-to-list") }
+}
+
+fn order_id(order: [Int]) -> HtmlName {
+  var number = 0
+  for height in order { number = 10 * number + height }
+  "order-{number}"
 }
 
 pub view OrdersButton() {
@@ -62,10 +85,11 @@ view Order(game: Game, street: Street, order: List<Int>) {
   <li class.crossed={@is_crossed}>
     <button
       class="plain order"
+      id={order_id(order)}
       aria-label={if @is_crossed { "Try {@name}, crossed out" } else { "Try {@name}" }}
       aria-description={@depths}
       aria-pressed={session.trial?.order == order}
-      on.click={session.toggle_trial(order)}
+      on.click={choose(order)}
     >
       <span class="heights">
         if @is_crossed { <s>{@name}</s> } else { {@name} }

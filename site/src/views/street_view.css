@@ -87,3 +87,25 @@ p {
 @media (prefers-reduced-motion: no-preference) {
   .grip { transition: top 0.15s ease-out; }
 }
+
+.back { display: none; }
+
+/* On a phone, the picture takes the height that the words leave, and gives its top to the header. */
+@media (max-width: 760px) {
+  .street { container-type: size; --words: 4rem; }
+  .street.trying { --words: 5rem; }
+  header { position: relative; z-index: 1; height: 1.8rem; margin: 0; }
+  h2 { font-size: 1.05rem; }
+  ul, p { margin-top: 0.1rem; font-size: 0.8rem; line-height: 1rem; text-align: center; }
+
+  .picture {
+    --width: min(100cqw, (100cqh - var(--words)) / 0.84 * var(--street-shape));
+    width: var(--width);
+    margin: calc(-0.16 * var(--width) / (var(--street-shape))) auto 0;
+  }
+
+  canvas { clip-path: inset(16% 0 0 round 10px 10px 0 0); }
+  .trial-label { top: auto; bottom: 86%; }
+  .trying .turn { display: none; }
+  .back { display: inline-flex; }
+}

@@ -9,6 +9,7 @@ import ../rules/outlook { End }
 import ../rules/wording
 import ../rules/worksheet { Trial }
 import ../session
+import ./orders
 import ./stage
 
 pub view StreetView(game: Game, has_grips: Bool) {
@@ -18,9 +19,19 @@ pub view StreetView(game: Game, has_grips: Bool) {
   <section class="panel street" class.trying={session.trial is not none} aria-label="Street view">
     <header>
       <h2>{@street.title()}</h2>
-      <button class="ghost small" on.click={session.turn_to(@crossing)}>
+      <button class="ghost small turn" on.click={session.turn_to(@crossing)}>
         <Icon name={icons.corner_down_right}/>"Turn to {@crossing.short_title()}"
       </button>
+      if session.trial is not none {
+        <button
+          class="ghost small back"
+          id="back-to-list"
+          aria-describedby="trial"
+          on.click={orders.open()}
+        >
+          <Icon name={icons.arrow_left}/>"Back to the list"
+        </button>
+      }
     </header>
     <div
       class="picture"
@@ -41,7 +52,7 @@ pub view StreetView(game: Game, has_grips: Bool) {
         <Grips game={game} street={@street}/>
       }
     </div>
-    <div role="status">
+    <div id="trial" role="status">
       if session.trial is some(trial) { <p>{describe_trial(trial, @street)}</p> }
     </div>
     <ul>

@@ -118,6 +118,7 @@ test "wherever a grip is taken, the fog moves by as many storeys as the finger d
   (address, size) = each(("/?puzzle=haze-1", 4), ("/?puzzle=soup-1", 6))
   tab = open_game(address: address)
   tab.resize(360, 1200)
+  tab.click("Street")
   tab.set_reduced_motion(true)
   for grabbed_at in [-7.0, 8.0, 23.0] {
     for (storeys, depth) in [(0.0, 2), (0.4, 2), (-0.4, 2), (0.6, 3), (-1.4, 1), (-1.6, 0)] {
@@ -172,6 +173,7 @@ test "no grip is in front of a building, on a laptop or a phone" {
     + [(8.0, 62.0), (450.0, 62.0)]
   for (width, height) in [(1280, 800), (390, 700)] {
     tab.resize(width, height)
+    if width == 390 { tab.click("Street") }
     for (street, count) in [("Birch", 1), ("2nd", size)] {
       turn_to(tab, street)
       (picture, grips) = (tab.bounding_box(css(".street canvas")), tab.bounding_boxes(css(".grip")))

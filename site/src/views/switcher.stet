@@ -1,0 +1,19 @@
+// A phone has room for one panel under the board, and these buttons choose it.
+import ../session { Panel }
+import ./orders
+
+pub view Switcher() {
+  <div class="segmented switcher" role="group" aria-label="Under the board">
+    for panel in Panel.all {
+      <button aria-pressed={panel == session.in_front} on.click={choose(panel)}>
+        {panel.title}
+      </button>
+    }
+  </div>
+}
+
+// A worksheet that's open behind another panel is brought back, and not closed.
+fn choose(panel: Panel) {
+  if panel != :orders { return session.bring_forward(panel) }
+  if session.in_front == :orders { orders.close() } else { orders.open() }
+}

@@ -1,0 +1,93 @@
+import test_tabs { BrowserTab, css, wait }
+import ../player { described, open_game, open_marked, turn_to, wait_for_board }
+import ../rules/levels { PuzzleId }
+import ../rules/samples { first_answer }
+
+with test_tabs
+
+fn open_on_phone(address: Str) -> BrowserTab {
+  tab = open_game(address: address)
+  tab.resize(390, 700)
+  tab
+}
+
+// The page hasn't been scrolled, and shows the whole board, and under it all that's in this panel.
+fn expect_in_sight(tab: BrowserTab, name: Str) {
+  selector = ".panel[aria-label='{name}']"
+  expect tab.is_visible(css(selector))
+  (board, panel) = (tab.bounding_box(css(".board")), tab.bounding_box(css(selector)))
+  switcher = tab.bounding_box(css(".switcher"))
+  expect tab.bounding_box(css(".page")).y == 0.0 and not tab.overflows_horizontally(css("html"))
+  expect board.width > 360.0 and board.y + board.height <= panel.y
+  expect panel.y + panel.height <= switcher.y and switcher.y + switcher.height <= 700.0
+  for part in tab.bounding_boxes(css("{selector} :is(button, canvas, h2, li, p)"))
+      .filter(it => it.width > 0.0) {
+    expect panel.y <= part.y and part.y + part.height <= panel.y + panel.height
+    expect panel.x <= part.x and part.x + part.width <= panel.x + panel.width
+  }
+}
+
+test "on a phone, the board stays in sight through a trial, Mark these and a hint" {
+  set_time_limit(120s)
+  tab = open_on_phone("/?puzzle=soup-3")
+  turn_to(tab, "Fir")
+  tab.tap("Orders")
+  expect tab.count(css(".orders li")) == 12
+  expect_in_sight(tab, "Worksheet")
+  tab.tap("Try 4 6 3 2 1 5")
+  expect_in_sight(tab, "Street view")
+  expect tab.is_visible("A trial of 4 6 3 2 1 5, at depth 0.")
+    and tab.is_focused("Back to the list")
+  tab.tap("Back to the list")
+  expect_in_sight(tab, "Worksheet")
+  expect tab.is_focused("Try 4 6 3 2 1 5")
+
+  // Mark these is where that button was, so a tap at once would be ignored as a double one.
+  wait(1s)
+  tab.tap("Mark these")
+  expect described(tab, "Fir & 1st") == "maybe 2 or 4"
+  for button in ["Hints", "Hint"] {
+    tab.tap(button)
+    expect_in_sight(tab, "Advice")
+  }
+
+  expect tab.is_visible(css(".hint"))
+}
+
+test "each panel has its button, and Orders closes the worksheet only when it's in sight" {
+  set_time_limit(120s)
+  tab = open_on_phone("/")
+  expect_in_sight(tab, "Marks")
+  for (button, panel) in [
+    ("Orders", "Worksheet"),
+    ("Street", "Street view"),
+    ("Keypad", "Marks"),
+    ("Orders", "Worksheet"),
+    ("Orders", "Marks"),
+  ] {
+    tab.tap(button)
+    expect_in_sight(tab, panel)
+  }
+}
+
+test "Escape goes back from a trial to its order, and H brings the hint into sight" {
+  tab = open_on_phone("/")
+  for key in ["down", "o", "tab", "enter", "escape"] { tab.press(key) }
+  expect tab.is_focused("Try 4 2 3 1") and tab.attribute("Try 4 2 3 1", "aria-pressed") == "false"
+  tab.press("h")
+  expect_in_sight(tab, "Advice")
+}
+
+test "a win comes into sight, and the next puzzle starts at the keypad" {
+  set_time_limit(120s)
+  (tab, _) = open_marked(PuzzleId { level: :haze, number: 1 }, spot => {
+    if spot == :fog(3) { :blank } else { :firm(first_answer().at(spot)) }
+  })
+
+  tab.resize(390, 700)
+  tab.tap("2")
+  expect_in_sight(tab, "Advice")
+  tab.tap("Play Haze No. 2")
+  wait_for_board(tab)
+  expect_in_sight(tab, "Marks")
+}
