@@ -25,6 +25,21 @@ ol {
   color: var(--dim);
 }
 
+h3 {
+  margin: 1rem 0 0.5rem;
+  font-size: 1.2rem;
+  font-weight: 500;
+}
+
+ul {
+  margin: 0;
+  padding: 0;
+  color: var(--dim);
+  list-style: none;
+}
+
+ul li { margin: 0; }
+
 li strong { color: var(--paper); }
 
 .practice {

@@ -9,6 +9,7 @@ import ../keyboard
 import ../rules/cursor { Cursor }
 import ../rules/lesson
 import ../rules/outlook { End }
+import ../rules/worksheet
 import ./stage
 
 pub view Help(on.close) {
@@ -18,6 +19,7 @@ pub view Help(on.close) {
       <Rules/>
       <Practice/>
     </div>
+    <AboutOrders/>
     <details>
       <summary>"Keys"</summary>
       <p>"The arrows move, and a number marks the selected lot or fog gauge."</p>
@@ -50,6 +52,31 @@ view Rules() {
       "as you've marked it so far."
     </li>
   </ol>
+}
+
+view AboutOrders() {
+  <h3>"The worksheet"</h3>
+  <ul class="halves">
+    <li>
+      <strong>"List the orders. "</strong>
+      "Orders, or the key O, says how many orders of the selected street fit its counts and your marks, "
+      "right or wrong. With {worksheet.most_listed} or fewer, it lists them."
+    </li>
+    <li>
+      <strong>"Try one. "</strong>
+      "Choose an order to see it in the street view, in the least fog that fits. This marks nothing. "
+      "To end the trial, choose it again or press Escape."
+    </li>
+    <li>
+      <strong>"Cross some out. "</strong>
+      "The × beside an order strikes it out, and the same button restores it."
+    </li>
+    <li>
+      <strong>"Mark the rest. "</strong>
+      "“Mark these” gives the street's lots and fog just the numbers that the uncrossed orders leave: "
+      "firm if there's one, and otherwise in pencil."
+    </li>
+  </ul>
 }
 
 view Practice() {

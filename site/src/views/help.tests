@@ -1,5 +1,5 @@
 import test_tabs { css, wait }
-import ../player { color_name, described, open_game }
+import ../player { color_name, described, open_game, open_orders }
 
 with test_tabs
 
@@ -30,4 +30,13 @@ test "keys don't reach the board while the help is open" {
   expect described(tab, "Alder & 1st") == "unmarked"
   tab.press("1")
   expect described(tab, "Alder & 1st") == "height 1"
+}
+
+test "the help explains the worksheet, and the Escape that closes it leaves a trial alone" {
+  tab = open_orders("Birch")
+  tab.click("Try 4 2 3 1")
+  tab.click("How to play")
+  expect tab.has_text(css(".help"), "With 12 or fewer, it lists them.")
+  tab.press("escape")
+  expect not tab.is_visible(css(".help")) and tab.is_visible("A trial of 4 2 3 1, at depth 0.")
 }
