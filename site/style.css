@@ -99,18 +99,18 @@ main {
 }
 
 /* The worksheet goes between the board and the rest, or under the board if that would crowd them. */
-@media (min-width: 1100px) {
-  .page.with-orders { max-width: calc(var(--board-width) * 1.64 + 17.25rem); }
+@media (min-width: 960px) {
+  .page.with-orders { max-width: calc(var(--board-width) * 1.64 + 12rem); }
 
   .with-orders main {
-    grid-template-columns: minmax(0, 1fr) 14rem minmax(20rem, 0.64fr);
+    grid-template-columns: minmax(0, 1fr) 12rem minmax(20rem, 0.64fr);
     gap: 0.6rem;
   }
 }
 
-@media (760px < width < 1100px) {
+@media (760px < width < 960px) {
   .with-orders main { grid-template-rows: auto 1fr; row-gap: 0.6rem; }
-  .with-orders .beside { grid-area: 1 / 2 / span 2; }
+  .with-orders .beside { grid-area: 1 / 2 / span 2; align-self: start; }
 }
 
 /* On a small laptop, everything shrinks a little so that the hints stay in the window. */

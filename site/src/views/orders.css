@@ -108,7 +108,7 @@ small {
 }
 
 /* Under the board, the worksheet is wide and low. */
-@media (width < 1100px) {
+@media (width < 960px) {
   .orders { grid-template: auto minmax(0, 1fr) / minmax(0, 1fr) auto; }
   .mark-these { grid-area: 1 / 2; }
   ul { grid-column: span 2; }

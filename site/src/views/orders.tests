@@ -48,3 +48,15 @@ test "it stays open from one puzzle to another, of any size" {
   wait_for_board(tab)
   expect listed(tab) == ["4 2 3 1 depth 0"]
 }
+
+test "on a laptop, 12 orders and a trial leave Mark these and Hint in the window" {
+  set_time_limit(120s)
+  tab = open_orders("Fir", address: "/?puzzle=soup-3")
+  tab.click("Try 2 3 4 6 1 5")
+  for (width, height) in [(1024, 768), (1280, 800), (1366, 650), (1920, 950)] {
+    tab.resize(width, height)
+    for button in ["Mark these", "Hint"].map(label => tab.bounding_box(label)) {
+      expect button.y + button.height <= F64(height)
+    }
+  }
+}
