@@ -31,7 +31,7 @@ pub fn Mark.with_pencil(self, value: Int) -> Mark {
 }
 
 // Whether a player could make this mark there. Their pencil marks are in order, with no repeats.
-fn Mark.suits(self, spot: Spot, size: CitySize) -> Bool {
+pub fn Mark.suits(self, spot: Spot, size: CitySize) -> Bool {
   claim every value: Int {
     if result and @has(value) { spot.can_hold(value, size) }
   }
@@ -42,6 +42,17 @@ fn Mark.suits(self, spot: Spot, size: CitySize) -> Bool {
       not values.is_empty() and values == spot.values(size).filter(value => values.has(value))
     :firm(value) => spot.can_hold(value, size)
   }
+}
+
+// A firm mark if there's one value among these, and otherwise all of them in pencil.
+pub fn Mark.of(given: [Int], spot: Spot, size: CitySize) -> Mark {
+  proved require not given.is_empty() and every value in given { spot.can_hold(value, size) }
+  claim result.suits(spot, size) and result is not :pencil([_])
+  claim every value: Int { result.has(value) == given.has(value) }
+
+  values = spot.values(size).filter(value => given.has(value))
+  prove values.has(given[0])
+  if values is [value] { :firm(value) } else { :pencil(values) }
 }
 
 // An order that the player has crossed out on a street's worksheet.
@@ -228,6 +239,7 @@ pub spec fn Game.allows(self, spot: Spot, value: Int) -> Bool {
 pub fn Game.options_at(self, spot: Spot) -> List<Int> {
   require spot.is_in(@size())
   claim every value: Int { result.has(value) == @allows(spot, value) }
+  claim grid.is_ascending(result)
 
   mark = @marks.at(spot)
   if mark is :firm(value) { return [value] }

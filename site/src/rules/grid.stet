@@ -39,6 +39,12 @@ pub fn Spot.can_hold(self, value: Int, size: CitySize) -> Bool {
   @lowest() <= value < @lowest() + size
 }
 
+pub spec fn is_ascending(values: [Int]) -> Bool {
+  every later in 0..values.size {
+    every earlier in 0..later { values[earlier] < values[later] }
+  }
+}
+
 pub fn Spot.values(self, size: CitySize) -> List<Int> {
   claim every value: Int { result.has(value) == @can_hold(value, size) }
 

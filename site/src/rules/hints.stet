@@ -15,7 +15,7 @@ pub data Hint {
   restored: Crossing? = none,
 } where marks.is_empty() == (restored is not none)
 
-spec fn is_wrong(game: Game, spot: Spot) -> Bool {
+pub spec fn is_wrong(game: Game, spot: Spot) -> Bool {
   game.marks.at(spot) != :blank and not game.marks.at(spot).has(game.puzzle.answer.at(spot))
 }
 
@@ -57,15 +57,29 @@ pub fn next_hint(game: Game) -> Hint? {
 
   if mistake(game) is some(hint) { return hint }
   if wrong_crossing(game) is some(hint) { return hint }
-  known = Chart.filled_by(game.size(), spot => options_at(game, spot))
+  deduction(game)
+}
+
+fn deduction(game: Game) -> Hint? {
+  proved require has_no_mistake(game)
+  claim if result is some(hint) { hint.is_true(game) and hint.restored is none }
+
+  prove every spot: Spot {
+    if spot.is_in(game.size()) { game.allows(spot, game.puzzle.answer.at(spot)) }
+  } by {
+    right_marks_allow_the_answer(game, spot)
+  }
+
+  known = Chart.filled_by(game.size(), spot => game.options_at(spot))
   if last_option(game, known) is some(hint) { return hint }
   if last_place(game, known) is some(hint) { return hint }
   studies = grid.streets(game.size()).filter_map(street => study(game, known, street))
+  prove every hint in studies { hint.is_true(game) and hint.restored is none }
   studies.min_by(hint => hint.orders.size)
 }
 
 fn mistake(game: Game) -> Hint? {
-  claim if result is some(hint) { hint.is_true(game) }
+  claim if result is some(hint) { hint.is_true(game) and hint.restored is none }
   claim (result is none) == has_no_mistake(game)
 
   spot = try grid.spots(game.size()).first_where(spot => {
@@ -98,10 +112,9 @@ fn wrong_crossing(game: Game) -> Hint? {
   none
 }
 
-// With no mistake on the board, what the marks allow includes the answer.
-fn options_at(game: Game, spot: Spot) -> Options {
-  require spot.is_in(game.size())
-  claim if has_no_mistake(game) { result.has(game.puzzle.answer.at(spot)) }
+pub proof fn right_marks_allow_the_answer(game: Game, spot: Spot) {
+  require spot.is_in(game.size()) and has_no_mistake(game)
+  claim game.allows(spot, game.puzzle.answer.at(spot))
 
   // The answer repeats no height, so no right mark has used this spot's.
   prove every other: Spot {
@@ -111,13 +124,11 @@ fn options_at(game: Game, spot: Spot) -> Options {
   } by {
     differ_in_line(game.puzzle.answer, game.puzzle.clues, spot, other)
   }
-
-  game.options_at(spot)
 }
 
 fn last_option(game: Game, known: Knowledge) -> Hint? {
   proved require admits(known, game.puzzle.answer)
-  claim if result is some(hint) { hint.is_true(game) }
+  claim if result is some(hint) { hint.is_true(game) and hint.restored is none }
 
   spot = try game.open_spots().first_where(spot => known.at(spot).size == 1)
   value = known.at(spot)[0]
@@ -136,7 +147,7 @@ fn last_option(game: Game, known: Knowledge) -> Hint? {
 
 fn last_place(game: Game, known: Knowledge) -> Hint? {
   proved require admits(known, game.puzzle.answer)
-  claim if result is some(hint) { hint.is_true(game) }
+  claim if result is some(hint) { hint.is_true(game) and hint.restored is none }
 
   for street in grid.streets(game.size()) {
     roofs = List.filled_by(game.size(), at => street.roof(at))
@@ -158,7 +169,7 @@ fn last_place(game: Game, known: Knowledge) -> Hint? {
 // What a street's counts add to what's known, if anything.
 fn study(game: Game, known: Knowledge, street: Street) -> Hint? {
   proved require admits(known, game.puzzle.answer) and street.is_in(game.size())
-  claim if result is some(hint) { hint.is_true(game) }
+  claim if result is some(hint) { hint.is_true(game) and hint.restored is none }
 
   before = solver.survey_of(known, game.puzzle.clues, street)
   orders = before.orders()

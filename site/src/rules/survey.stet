@@ -1,5 +1,6 @@
 // Deduction along one street. It lists the orders in which the street's buildings could still
 // stand, and drops each height and depth that none of them uses.
+import ./grid { is_ascending }
 import ./rules { Counts, counts_along, has_no_repeats, shows }
 import ./sight { count_seen, deeper_shows_no_more }
 
@@ -39,6 +40,7 @@ spec fn FogRange.covers(self, fogs: [Int]) -> Bool {
 // The orders that could give both of the street's counts, under some fog that's still possible.
 pub fn Survey.orders(self) -> List<List<Int>> {
   claim every order in result { order.size == @heights.size }
+  claim if @heights.all(is_ascending) { is_in_order(result) }
   claim every heights: List<Int> {
     every fogs: List<Int> {
       if @allows(heights, fogs) { result.has(heights) }
@@ -49,11 +51,25 @@ pub fn Survey.orders(self) -> List<List<Int>> {
   arrangements(@heights).filter(order => ranges.any(range => may_show(order, range, @counts)))
 }
 
+spec fn begin_alike(a: [Int], b: [Int], length: Int) -> Bool {
+  length <= a.size and length <= b.size and every at in 0..length { a[at] == b[at] }
+}
+
 // Where two lists first differ, if they do, `a` has the lower number.
 pub spec fn is_no_later(a: [Int], b: [Int]) -> Bool {
   a.size == b.size and every at in 0..a.size {
-    if a[..at] == b[..at] { a[at] <= b[at] }
+    if begin_alike(a, b, at) { a[at] <= b[at] }
   }
+}
+
+pub spec fn is_in_order(orders: [List<Int>]) -> Bool {
+  every later in 0..orders.size {
+    every earlier in 0..later { is_earlier(orders[earlier], orders[later]) }
+  }
+}
+
+spec fn is_earlier(a: [Int], b: [Int]) -> Bool {
+  is_no_later(a, b) and not begin_alike(a, b, a.size)
 }
 
 // The least fog under which an order gives both counts: the least at the first building, then at
@@ -76,9 +92,12 @@ pub fn Survey.least_fog(self, order: [Int]) -> List<Int>? {
 fn Survey.least_fog_from(self, order: [Int], start: [Int]) -> List<Int>? {
   proved require is_among(order, @heights) and has_no_repeats(order)
   proved require start.size <= @fogs.size and is_among(start, @fogs[..start.size])
-  claim if result is some(least) { @allows(order, least) and least[..start.size] == start }
+  claim if result is some(least) {
+    @allows(order, least) and begin_alike(least, start, start.size)
+  }
+
   claim every fogs: List<Int> {
-    if @allows(order, fogs) and fogs[..start.size] == start {
+    if @allows(order, fogs) and begin_alike(fogs, start, start.size) {
       result is some(least) and is_no_later(least, fogs)
     }
   }
@@ -93,7 +112,22 @@ fn Survey.least_fog_from(self, order: [Int], start: [Int]) -> List<Int>? {
   options: List<Options> =
     List.filled_by(@fogs.size, at => if at < start.size { [start[at]] } else { @fogs[at] })
   if not may_show(order, range_of(options), @counts) { return none }
-  for depth in @fogs[start.size].sorted() {
+  depths = @fogs[start.size].sorted()
+  for tried, depth in depths {
+    invariant every fogs: List<Int> {
+      if @allows(order, fogs) and begin_alike(fogs, start, start.size) {
+        not depths[..tried].has(fogs[start.size])
+      }
+    }
+
+    prove every fogs: List<Int> {
+      if @allows(order, fogs) and begin_alike(fogs, start, start.size) {
+        fogs[start.size] > depth or begin_alike(fogs, start + [depth], start.size + 1)
+      }
+    } by {
+      prove depths.has(fogs[start.size])
+    }
+
     if @least_fog_from(order, start + [depth]) is some(least) { return least }
   }
 
@@ -235,6 +269,7 @@ proof fn lies_between(order: [Int], shallow: [Int], fogs: [Int], deep: [Int]) {
 // Every way to give each building one of its options, with no height used twice.
 fn arrangements(options: [Options]) -> List<List<Int>> {
   claim every order in result { order.size == options.size }
+  claim if options.all(is_ascending) { is_in_order(result) }
   claim every order: List<Int> {
     if is_among(order, options) and has_no_repeats(order) { result.has(order) }
   }
@@ -242,7 +277,7 @@ fn arrangements(options: [Options]) -> List<List<Int>> {
   last = options.last() else return [[]]
   length = options.size - 1
   starts = arrangements(options[..length])
-  found = starts.flat_map(start => extensions(start, last))
+  found = all_extensions(starts, last)
   prove every order: List<Int> {
     if is_among(order, options) and has_no_repeats(order) { found.has(order) }
   } by {
@@ -253,9 +288,48 @@ fn arrangements(options: [Options]) -> List<List<Int>> {
   found
 }
 
+fn all_extensions(starts: [List<Int>], options: [Int]) -> List<List<Int>> {
+  claim every order in result {
+    any start in starts { extends(order, start) }
+  }
+
+  claim every start in starts { has_extensions(result, start, options) }
+  claim if is_in_order(starts) and is_ascending(options) { is_in_order(result) }
+
+  var found = List<List<Int>>()
+  for at, start in starts {
+    invariant every done in starts[..at] { has_extensions(found, done, options) }
+    invariant every order in found {
+      any done in 0..at { extends(order, starts[done]) }
+    }
+
+    invariant if is_in_order(starts) and is_ascending(options) { is_in_order(found) }
+
+    more = extensions(start, options)
+    prove every a in found {
+      every b in more {
+        if is_in_order(starts) { is_earlier(a, b) }
+      }
+    }
+
+    found.append(more)
+  }
+
+  found
+}
+
+spec fn has_extensions(orders: [List<Int>], start: [Int], options: [Int]) -> Bool {
+  every height in options { start.has(height) or orders.has(start + [height]) }
+}
+
+spec fn extends(order: [Int], start: [Int]) -> Bool {
+  order.size == start.size + 1 and begin_alike(order, start, start.size)
+}
+
 fn extensions(start: [Int], options: [Int]) -> List<List<Int>> {
-  claim every order in result { order.size == start.size + 1 }
-  claim every height in options { start.has(height) or result.has(start + [height]) }
+  claim every order in result { extends(order, start) }
+  claim if is_ascending(options) { is_in_order(result) }
+  claim has_extensions(result, start, options)
 
   options.filter(height => not start.has(height)).map(height => start + [height])
 }

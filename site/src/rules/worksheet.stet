@@ -4,7 +4,7 @@ import ./grid { Chart, Street }
 import ./outlook { End, look }
 import ./rules { has_no_repeats, shows }
 import ./solver
-import ./survey { Survey, is_no_later }
+import ./survey { Survey, is_in_order, is_no_later }
 
 pub const most_listed = 12
 
@@ -25,9 +25,15 @@ pub spec fn fits(game: Game, street: Street, heights: [Int]) -> Bool {
   any fogs: List<Int> { fits_under(game, street, heights, fogs) }
 }
 
+pub spec fn fits_at_depth(game: Game, street: Street, heights: [Int], at: Int, depth: Int) -> Bool {
+  any fogs: List<Int> {
+    fits_under(game, street, heights, fogs) and fogs[at] == depth
+  }
+}
+
 fn survey_of(game: Game, street: Street) -> Survey {
   require street.is_in(game.size())
-  claim result.fogs.size == game.size()
+  claim result.fogs.size == game.size() and result.heights.all(grid.is_ascending)
   claim every heights: List<Int> {
     every fogs: List<Int> {
       result.allows(heights, fogs) == fits_under(game, street, heights, fogs)
@@ -42,11 +48,7 @@ fn survey_of(game: Game, street: Street) -> Survey {
 fn orders_on(game: Game, street: Street) -> List<List<Int>> {
   require street.is_in(game.size())
   claim every heights: List<Int> { result.has(heights) == fits(game, street, heights) }
-  claim every later in 0..result.size {
-    every earlier in 0..later {
-      result[earlier] != result[later] and is_no_later(result[earlier], result[later])
-    }
-  }
+  claim is_in_order(result)
 
   found = survey_of(game, street)
   found.orders().filter(order => found.least_fog(order) is not none)
@@ -71,8 +73,7 @@ pub fn Worksheet.new(game: Game, street: Street) -> Worksheet {
 pub fn depths_for(game: Game, street: Street, order: [Int], at: Int) -> List<Int> {
   require street.is_in(game.size()) and 0 <= at < game.size()
   claim every depth: Int {
-    result.has(depth)
-      == any fogs: List<Int> { fits_under(game, street, order, fogs) and fogs[at] == depth }
+    result.has(depth) == fits_at_depth(game, street, order, at, depth)
   }
 
   found = survey_of(game, street)
@@ -102,7 +103,9 @@ pub fn trial_of(game: Game, street: Street, order: [Int]) -> Trial? {
   }
 
   fogs = try survey_of(game, street).least_fog(order)
-  Trial { order, fogs, game: with_street(game, street, order, fogs) }
+  shown = with_street(game, street, order, fogs)
+  prove shown.city().roofs_on(street) == order and shown.city().fogs_on(street) == fogs
+  Trial { order, fogs, game: shown }
 }
 
 fn with_street(game: Game, street: Street, heights: [Int], fogs: [Int]) -> Game {
