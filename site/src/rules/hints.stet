@@ -64,6 +64,7 @@ fn deduction(game: Game) -> Hint? {
   proved require has_no_mistake(game)
   claim if result is some(hint) { hint.is_true(game) and hint.restored is none }
 
+  // Every step below starts from options that include the answer.
   prove every spot: Spot {
     if spot.is_in(game.size()) { game.allows(spot, game.puzzle.answer.at(spot)) }
   } by {

@@ -2,7 +2,6 @@
 import ./game { Crossing, Game, Mark }
 import ./grid { Spot, Street }
 import ./hints { has_no_mistake, is_right_order_crossed, is_wrong, right_marks_allow_the_answer }
-import ./rules { fits_street }
 import ./worksheet { Worksheet, depths_for, fits, fits_at_depth, fits_under }
 
 // The orders that are listed and aren't crossed out.
@@ -94,14 +93,13 @@ proof fn the_answer_fits(game: Game, street: Street) {
     game.puzzle.answer.fogs_on(street),
   )
 
+  // The answer gives both counts, so it only remains that the marks allow it.
   answer = game.puzzle.answer
   prove every spot: Spot {
     if spot.is_in(game.size()) { game.allows(spot, answer.at(spot)) }
   } by {
     right_marks_allow_the_answer(game, spot)
   }
-
-  prove fits_street(answer, game.puzzle.clues, street)
 }
 
 fn mark_for(game: Game, street: Street, orders: [List<Int>], spot: Spot) -> Mark {

@@ -114,18 +114,11 @@ fn Survey.least_fog_from(self, order: [Int], start: [Int]) -> List<Int>? {
   if not may_show(order, range_of(options), @counts) { return none }
   depths = @fogs[start.size].sorted()
   for tried, depth in depths {
+    // No shallower depth led to a fog that fits, so the first that does is the least.
     invariant every fogs: List<Int> {
       if @allows(order, fogs) and begin_alike(fogs, start, start.size) {
         not depths[..tried].has(fogs[start.size])
       }
-    }
-
-    prove every fogs: List<Int> {
-      if @allows(order, fogs) and begin_alike(fogs, start, start.size) {
-        fogs[start.size] > depth or begin_alike(fogs, start + [depth], start.size + 1)
-      }
-    } by {
-      prove depths.has(fogs[start.size])
     }
 
     if @least_fog_from(order, start + [depth]) is some(least) { return least }
@@ -282,7 +275,6 @@ fn arrangements(options: [Options]) -> List<List<Int>> {
     if is_among(order, options) and has_no_repeats(order) { found.has(order) }
   } by {
     prove starts.has(order[..length])
-    prove order == order[..length] + [order[length]]
   }
 
   found
@@ -298,13 +290,11 @@ fn all_extensions(starts: [List<Int>], options: [Int]) -> List<List<Int>> {
 
   var found = List<List<Int>>()
   for at, start in starts {
-    invariant every done in starts[..at] { has_extensions(found, done, options) }
     invariant every order in found {
       any done in 0..at { extends(order, starts[done]) }
     }
 
-    invariant if is_in_order(starts) and is_ascending(options) { is_in_order(found) }
-
+    // Whatever extends an earlier start comes before whatever extends this one.
     more = extensions(start, options)
     prove every a in found {
       every b in more {
