@@ -60,3 +60,11 @@ test "on a laptop, 12 orders and a trial leave Mark these and Hint in the window
     }
   }
 }
+
+test "random use never breaks the worksheet, on a laptop or a phone" {
+  set_time_limit(240s)
+  tab = open_orders("4th")
+  tab.resize(each(1280, 390), 700)
+  tab.click("Try 1 3 2 4")
+  tab.run_random_steps(40)
+}
