@@ -137,7 +137,8 @@ main {
   .page > header .segmented { order: 1; width: 100%; }
   .segmented button { flex: 1 1 auto; padding-inline: 0.2rem; font-size: 0.8rem; }
 
-  .board {
+  .board,
+  .loading {
     justify-self: center;
     width: min(100%, (var(--height) - 21.6rem) * var(--board-shape));
   }

@@ -105,7 +105,8 @@ p {
   }
 
   canvas { clip-path: inset(16% 0 0 round 10px 10px 0 0); }
-  .trial-label { top: auto; bottom: 86%; }
+  .trial-label { top: auto; bottom: 87%; font-size: 0.8rem; }
+  .trying h2 { font-size: 0.95rem; }
   .trying .turn { display: none; }
   .back { display: inline-flex; }
 }
