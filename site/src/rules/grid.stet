@@ -15,6 +15,26 @@ pub type Spot = roof(row: Int, column: Int) | fog(row: Int)
 pub type Street = boulevard(row: Int) | avenue(column: Int)
 pub Street is Json
 
+// A row or a column of the largest city.
+pub type Line = Int where 0 <= it < max_size
+
+// A lot as an address names it, such as "d1" for Dogwood & 1st.
+pub data Lot { row: Line, column: Line }
+
+pub fn Lot.spot(self) -> Spot { :roof(@row, @column) }
+
+pub fn Lot.code(self) -> Text { "{Char(u8('a' + @row))}{@column + 1}" }
+
+pub fn Lot.from_code(code: Str) -> Lot? {
+  [initial, digit] = code.bytes else return none
+  Lot { row: try Line.of(Int(initial) - 'a'), column: try Line.of(Int(digit) - '1') }
+}
+
+pub fn Spot.lot(self) -> Lot? {
+  :roof(row, column) = self else return none
+  Lot { row: try Line.of(row), column: try Line.of(column) }
+}
+
 pub fn Spot.row(self) -> Int {
   match self {
     :roof(row, _) | :fog(row) => row

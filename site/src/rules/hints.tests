@@ -102,6 +102,20 @@ test "hints alone solve a puzzle of any level" {
   follow_hints(Game(PuzzleId { level, number: each(1..=6) }.puzzle()), level.patience)
 }
 
+test "with a sign down, hints finish a blank or a partly played game, within 12 orders" {
+  set_time_limit(120s)
+  id = PuzzleId { level: each(Level.haze, Level.mist), number: each(1, 2, 12, 13) }
+  ordinary = id.puzzle()
+  var rng = random.new(id.number)
+  harder =
+    ordinary.clues.signs.filter_map(it => id.with_sign_down(it.spot())?.puzzle_from(ordinary))
+  expect not harder.is_empty()
+  for puzzle in harder {
+    follow_hints(Game(puzzle), 12)
+    for _ in 0..3 { follow_hints(partly_played(Game(puzzle), edit rng), 12) }
+  }
+}
+
 test "hints lead to the answer from any marks" (moves: List<(u8, u8, Bool)>) {
   var game = first_game()
   for (place, number, is_pencil) in moves {

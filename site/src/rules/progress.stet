@@ -87,6 +87,11 @@ pub fn Progress.note_step(edit self, id: PuzzleId, step: Step) -> Step {
 
   claim every code in old @solved { @solved.has(code) }
 
+  // Nor does it win another, such as the same city with or without a sign.
+  claim every other: PuzzleId {
+    if other != id { @solved.has(other.code()) == (old @solved).has(other.code()) }
+  }
+
   // A puzzle counts as solved just when it's been won, and only once.
   spec was_solved = (old @solved).has(id.code())
   claim @solved.has(id.code()) == (was_solved or result.after.is_won())

@@ -6,8 +6,8 @@ test "the page, and each level, opens on the puzzle that was opened last" (opene
   expect progress.latest() == (opened.last() else PuzzleId { level: :haze, number: 1 })
   expect progress.recent.size <= Level.all.size
   for level in Level.all {
-    expect progress.latest_at(level).number
-      == (opened.last_where(id => id.level == level)?.number else 1)
+    expect progress.latest_at(level)
+      == (opened.last_where(id => id.level == level) else PuzzleId { level, number: 1 })
   }
 }
 

@@ -27,4 +27,25 @@ pub fn Puzzle.by_deduction(clues: Clues, patience: Int) -> Puzzle? {
   Puzzle { clues, answer }
 }
 
+// The same city with one sign fewer. Returns none if the spot has no sign, or deduction needs it.
+pub fn Puzzle.without_sign(self, spot: Spot, patience: Int) -> Puzzle? {
+  claim if result is some(harder) { harder.lacks_only_sign(self, spot) }
+
+  if @clues.sign_at(spot) is none { return none }
+  signs = @clues.signs.filter(sign => sign.spot() != spot)
+  Puzzle.by_deduction(Clues { ..@clues, signs }, patience)
+}
+
+// This spot's sign has gone, and no count, other sign, height or depth has changed.
+pub spec fn Puzzle.lacks_only_sign(self, ordinary: Puzzle, spot: Spot) -> Bool {
+  ordinary.clues.sign_at(spot) is not none
+    and @clues.sign_at(spot) is none
+    and @clues.boulevards == ordinary.clues.boulevards
+    and @clues.avenues == ordinary.clues.avenues
+    and is_same_city(@answer, ordinary.answer)
+    and every other: Spot {
+      if other != spot { @clues.sign_at(other) == ordinary.clues.sign_at(other) }
+    }
+}
+
 pub fn Puzzle.size(self) -> CitySize { @clues.size }

@@ -3,6 +3,7 @@ import random { Rng }
 import ./game { Game }
 import ./grid { Chart }
 import ./levels { PuzzleId }
+import ./puzzle { Puzzle }
 import ./rules { City }
 
 pub fn city_of(roofs: List<List<Int>>, fogs: [Int]) -> City {
@@ -24,6 +25,12 @@ pub fn first_game() -> Game { Game(PuzzleId { level: :haze, number: 1 }.puzzle()
 
 pub fn first_answer() -> City {
   city_of([[1, 4, 2, 3], [4, 2, 3, 1], [2, 3, 1, 4], [3, 1, 4, 2]], [1, 0, 3, 2])
+}
+
+// What an address such as "haze-1-d1" names, if that's a puzzle.
+pub fn puzzle_at(code: Str) -> Puzzle? {
+  id = try PuzzleId.from_code(code)
+  id.puzzle_from(id.ordinary().puzzle())
 }
 
 // Most of these marks are right, since little follows from a wrong one.
