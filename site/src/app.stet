@@ -9,6 +9,7 @@ import ./views/help { Help }
 import ./views/keypad { Keypad }
 import ./views/orders { Orders }
 import ./views/picker { Picker }
+import ./views/signs { SignNotice }
 import ./views/street_view { StreetView }
 import ./views/switcher { Switcher }
 
@@ -21,7 +22,10 @@ view Page() {
     on.keydown={keyboard.press(event)}
   >
     <header>
-      <h1>"Skyline " <span>"in the Fog"</span></h1>
+      <hgroup>
+        <h1>"Skyline " <span>"in the Fog"</span></h1>
+        <SignNotice/>
+      </hgroup>
       <Picker/>
       <button class="ghost" aria-label="How to play" on.click={@shows_help = true}>
         <Icon name={icons.circle_question_mark}/><span class="wide-only">"How to play"</span>

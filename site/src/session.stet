@@ -10,6 +10,7 @@ import ./rules/hints { Hint, next_hint }
 import ./rules/levels { Level, PuzzleId }
 import ./rules/marking { with_orders_marked }
 import ./rules/progress { Progress, Step }
+import ./rules/puzzle { Puzzle }
 import ./rules/worksheet { Trial, trial_of }
 
 // A bank of fog that a pointer is holding. Its mark isn't made until it's let go.
@@ -29,6 +30,9 @@ pub table Panel | title: Str {
 
 pub var puzzle_id = Progress {}.latest()
 
+// The open city with all its signs. It's kept so that a sign comes down or goes back with no wait.
+var ordinary: Puzzle? = none
+
 // This is none while the puzzle is being made.
 pub var current: Game? = none
 pub var selection = Cursor {}
@@ -42,6 +46,7 @@ var history = undo.History<Game>.new()
 
 // The game as it's drawn, which includes any fog that's being held.
 pub live pictured = @current.map(game => with_held_fog(game))
+pub live sign_down = if @current is none { none } else { @puzzle_id.sign_down }
 pub live solved_count = @saved.value.solved.size
 pub live can_undo = @history.can_undo()
 pub live can_redo = @history.can_redo()
@@ -62,23 +67,38 @@ tested claim if @trial is some(shown) {
 
 tested claim @in_front != :orders or @shows_orders
 
+// Marks are saved under the puzzle's name, so the game has just the signs that its name says.
+tested claim if @current is some(game) {
+  game.puzzle.clues.signs.size + (if @sign_down is none { 0 } else { 1 })
+      == @puzzle_id.level.sign_count
+    and if @sign_down is some(lot) { not game.has_sign(lot.spot()) }
+}
+
 // The address says which puzzle is open, so that Back works and any puzzle can be sent as a link.
 task load_puzzle {
   restart on @requested_id
 
-  id = @requested_id else return router.replace("?puzzle={@saved.value.latest().code()}")
+  id = @requested_id else return redirect(@saved.value.latest())
+  if id.ordinary() != @puzzle_id.ordinary() { @ordinary = none }
+  stays_in_city = @ordinary is not none and @current is not none
   @puzzle_id = id
   show(none)
   if @in_front == :advice { @in_front = :keypad }
   @history.clear()
   @saved.change(progress => progress.note_opened(id))
 
-  // If the worker can't be loaded, as when the connection has gone, the page does the work itself.
-  puzzle = (await worker.run(() => id.puzzle())) else id.puzzle()
+  with_signs = @ordinary else await make_puzzle(id.ordinary())
+  @ordinary = with_signs
+  puzzle = id.puzzle_from(with_signs) else return redirect(id.ordinary())
   game = @saved.value.game_for(id, puzzle)
-  select(Cursor.starting(game))
+  if not stays_in_city { select(Cursor.starting(game)) }
   show(game)
 }
+
+// If the worker can't be loaded, as when the connection has gone, the page does the work itself.
+fn make_puzzle(id: PuzzleId) -> Puzzle { (await worker.run(() => id.puzzle())) else id.puzzle() }
+
+fn redirect(id: PuzzleId) { router.replace("?puzzle={id.code()}") }
 
 // Takes up another tab's marks and crossings here. Undo would erase those, so its history goes.
 fn adopt_saved_marks() {

@@ -1,0 +1,118 @@
+import test_tabs { BrowserTab, css, open_tab, wait }
+import ../player { described, mark, open_game, open_orders, press_all, turn_to, wait_for_board }
+
+with test_tabs
+
+fn notice(tab: BrowserTab) -> Text { tab.texts(css(".sign-notice")).join("") }
+
+fn how_many(tab: BrowserTab) -> Text { tab.texts(css(".orders h2")).join("") }
+
+fn visit(tab: BrowserTab, code: Str) {
+  tab.visit("/?puzzle={code}")
+  wait_for_board(tab)
+}
+
+test "the worksheet has the orders that the sign ruled out" {
+  tab = open_orders("Dogwood", address: "/?puzzle=haze-1-d1")
+  expect notice(tab) == "Sign down at Dogwood & 1st" and how_many(tab) == "9 orders fit Dogwood"
+  expect tab.count(css(".orders li")) == 9
+    and tab.texts(css(".orders li"))[0] == "1 3 2 4 depth 1 or 2"
+  turn_to(tab, "1st")
+  expect how_many(tab) == "14 orders fit 1st" and tab.count(css(".orders li")) == 0
+}
+
+// Fills in haze-2, where a key does nothing on a sign.
+fn solve_second(tab: BrowserTab) {
+  tab.click("Alder & 1st")
+  press_all(tab, "2 right 1 right 4 right 3 right 3 down 1 left 2 left 3 left 4 left 1")
+  press_all(tab, "down 4 right 3 right 2 right 1 right 2 down 0 left 4 left 1 left 2 left 3")
+}
+
+test "a win with a sign down is one more, and leaves the city's other puzzles blank" {
+  set_time_limit(240s)
+  tab = open_game(address: "/?puzzle=haze-2-a1")
+  solve_second(tab)
+  expect tab.has_text(css(".advice"), "That makes 1 city solved.")
+  tab.click("Play Haze No. 3")
+  expect tab.address() == "/?puzzle=haze-3"
+  for (code, heights) in [("haze-2-c4", 15), ("haze-2", 14)] {
+    visit(tab, code)
+    expect tab.is_visible("{heights} heights and 4 fog depths to find")
+      and tab.is_disabled("Restart")
+  }
+
+  solve_second(tab)
+  expect tab.has_text(css(".advice"), "That makes 2 cities solved.")
+}
+
+test "hints alone finish a puzzle with a sign down, and none lists more than 12 orders" {
+  set_time_limit(240s)
+  tab = open_orders("Birch", address: "/?puzzle=mist-12")
+  expect how_many(tab) == "4 orders fit Birch"
+  visit(tab, "mist-12-b1")
+  tab.press("o")
+  turn_to(tab, "Birch")
+  expect how_many(tab) == "13 orders fit Birch"
+  tab.press("o")
+  while not tab.is_visible("Good morning!") {
+    tab.press("h")
+    expect tab.count(css(".advice li")) <= 12
+    tab.click("Mark it")
+  }
+
+  expect described(tab, "Birch & 1st") == "height 3"
+  expect ["Alder", "Birch", "Cedar", "Dogwood", "Elm"].map(it => described(tab, "Fog on {it}"))
+    == ["depth 1", "depth 0", "depth 4", "depth 2", "depth 1"]
+}
+
+test "its level and a later visit reopen it, and Previous leads to an ordinary puzzle" {
+  set_time_limit(120s)
+  tab = open_game(address: "/?puzzle=mist-13-d2")
+  tab.click("Haze 4×4")
+  wait_for_board(tab)
+  expect tab.address() == "/?puzzle=haze-1" and notice(tab) == ""
+  tab.click("Mist 5×5")
+  wait_for_board(tab)
+  expect tab.address() == "/?puzzle=mist-13-d2"
+  tab.visit("/")
+  wait_for_board(tab)
+  expect tab.address() == "/?puzzle=mist-13-d2" and notice(tab) == "Sign down at Dogwood & 2nd"
+  tab.click("Previous puzzle")
+  expect tab.address() == "/?puzzle=mist-12"
+}
+
+test "an address with no sign to spare opens the ordinary puzzle, and Back passes over it" {
+  set_time_limit(120s)
+  (code, ending, heights) = each(
+    ("haze-1", "a1", 14),  // It has no sign.
+    ("haze-1", "e5", 14),  // It's outside the city.
+    ("haze-1", "b2", 14),  // Deduction needs its sign.
+    ("murk-1", "c1", 23),
+    ("soup-3", "f5", 30),
+  )
+  tab = open_game(address: "/?puzzle=haze-2")
+  visit(tab, "{code}-{ending}")
+  expect tab.address() == "/?puzzle={code}" and notice(tab) == ""
+  expect tab.has_text(css(".remaining"), "{heights} heights")
+  expect (tab.stored(:local, "progress") else "").contains("\"recent\":[\"{code}\"")
+  tab.back()
+  expect tab.address() == "/?puzzle=haze-2"
+}
+
+test "tabs share the marks on a puzzle with a sign down, and not with the ordinary one" {
+  set_time_limit(120s)
+  (first, second) =
+    (open_game(address: "/?puzzle=haze-1-d1"), open_game(address: "/?puzzle=haze-1-d1"))
+  ordinary = open_game(address: "/?puzzle=haze-1")
+  mark(first, "Dogwood & 1st", 2)
+  mark(ordinary, "Alder & 1st", 1)
+  mark(second, "Fog on Cedar", 3)
+  wait(200ms)
+  spots = ["Dogwood & 1st", "Alder & 1st", "Fog on Cedar"]
+  for tab in [first, second] {
+    expect spots.map(it => described(tab, it)) == ["height 2", "unmarked", "depth 3"]
+  }
+
+  expect spots.map(it => described(ordinary, it)) == ["sign 3", "height 1", "unmarked"]
+  expect ordinary.is_enabled("Undo")
+}
