@@ -139,7 +139,7 @@ main {
 
   main { grid-template: auto minmax(0, 1fr) auto / minmax(0, 1fr); align-items: stretch; gap: 0.25rem; }
   .page > header { gap: 0.15rem 0.25rem; padding: 0.15rem 0 0.25rem; }
-  hgroup:has(p:not(:empty)) h1 { font-size: 1.05rem; line-height: 1.1; }
+  hgroup:has(p:not(:empty)) h1 { font-size: 1.05rem; line-height: 1; }
   .page > header .segmented { order: 1; width: 100%; }
   .segmented button { flex: 1 1 auto; padding-inline: 0.2rem; font-size: 0.8rem; }
 

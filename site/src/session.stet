@@ -115,6 +115,12 @@ pub fn open_level(level: Level) {
   if level != @puzzle_id.level { open(@saved.value.latest_at(level)) }
 }
 
+pub fn put_sign_back() {
+  lot = @sign_down else return
+  select(Cursor { ..@selection, spot: lot.spot() })
+  open(@puzzle_id.ordinary())
+}
+
 pub fn pick(spot: Spot) { select(@selection.picked(spot)) }
 
 pub fn turn_to(street: Street) { select(@selection.turned_to(street)) }

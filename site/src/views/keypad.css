@@ -24,6 +24,12 @@ header {
   gap: 0.4rem;
 }
 
+/* The last column is for "Put the sign back". */
+.tools {
+  grid-template-columns: repeat(5, minmax(0, 1fr));
+  grid-auto-columns: max(4.5rem, 20%);
+}
+
 button { touch-action: manipulation; }
 
 .numbers button {

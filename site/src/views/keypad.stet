@@ -4,14 +4,19 @@ import ../rules/game { Game }
 import ../rules/grid { Spot }
 import ../session
 import ./orders { OrdersButton }
+import ./signs { PutBackButton, TakeDownButton }
 
 pub view Keypad(game: Game) {
   live spot = session.selection.spot
   live mark = game.marks.at(@spot)
   live is_locked = game.has_sign(@spot) or game.is_won()
+  live harder = if game.has_sign(@spot) { session.puzzle_id.with_sign_down(@spot) } else { none }
+  live is_needed = @harder is some(id) and id.puzzle_from(game.puzzle) is none
 
   <section class="panel keypad" aria-label="Marks">
-    <header><p class="prompt">{prompt(game, @spot)}</p><OrdersButton/></header>
+    <header>
+      <p class="prompt" id="prompt">{prompt(game, @spot, @is_needed)}</p><OrdersButton/>
+    </header>
     <div class="numbers" class.pencil={session.is_pencil} class.unsure={@mark is :pencil(_)}>
       for number in @spot.values(game.size()) {
         <button
@@ -22,6 +27,7 @@ pub view Keypad(game: Game) {
           "{number}"
         </button>
       }
+      if @harder is some(id) { <TakeDownButton harder={id} is_needed={@is_needed}/> }
     </div>
     <div class="tools">
       <button class="ghost" aria-pressed={session.is_pencil} on.click={session.toggle_pencil()}>
@@ -39,11 +45,13 @@ pub view Keypad(game: Game) {
       <button class="ghost" disabled={game == Game(game.puzzle)} on.click={session.start_over()}>
         <Icon name={icons.rotate_ccw}/>"Restart"
       </button>
+      if session.sign_down is not none { <PutBackButton/> }
     </div>
   </section>
 }
 
-fn prompt(game: Game, spot: Spot) -> Text {
+fn prompt(game: Game, spot: Spot, is_needed: Bool) -> Text {
+  if is_needed { return "The puzzle needs the sign at {spot.title()}" }
   if game.has_sign(spot) { return "{spot.title()} has a rooftop sign" }
   match spot {
     :roof(_, _) => "Height at {spot.title()}"

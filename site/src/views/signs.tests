@@ -1,5 +1,9 @@
-import test_tabs { BrowserTab, css, open_tab, wait }
-import ../player { described, mark, open_game, open_orders, press_all, turn_to, wait_for_board }
+import test_tabs { BrowserTab, css, wait }
+import ../player {
+  described, mark, open_game, open_orders, press_all, selected, turn_to, wait_for_board,
+}
+import ../rules/grid
+import ../rules/outlook { End }
 
 with test_tabs
 
@@ -10,6 +14,128 @@ fn how_many(tab: BrowserTab) -> Text { tab.texts(css(".orders h2")).join("") }
 fn visit(tab: BrowserTab, code: Str) {
   tab.visit("/?puzzle={code}")
   wait_for_board(tab)
+}
+
+fn take_down(tab: BrowserTab, lot: Str) {
+  if selected(tab) != lot { tab.click(lot) }
+  tab.click("Take it down")
+}
+
+fn counts(tab: BrowserTab) -> List<Text> {
+  grid.streets(4).flat_map(street => {
+    End.all.map(end => described(tab, "{street.title()} from the {outlook.side_name(street, end)}"))
+  })
+}
+
+test "Take it down opens the same city without that sign, and its lot is marked like any other" {
+  set_time_limit(120s)
+  tab = open_game()
+  before = counts(tab)
+  expect not tab.is_visible("Take it down") and not tab.is_visible("Put the sign back")
+  take_down(tab, "Dogwood & 1st")
+  expect tab.address() == "/?puzzle=haze-1-d1" and notice(tab) == "Sign down at Dogwood & 1st"
+  expect tab.is_visible("15 heights and 4 fog depths to find") and counts(tab) == before
+  expect described(tab, "Dogwood & 1st") == "unmarked"
+  press_all(tab, "p 1")
+  expect described(tab, "Dogwood & 1st") == "maybe 1"
+  press_all(tab, "p 2")
+  expect described(tab, "Dogwood & 1st") == "height 2"
+  tab.click("Restart")
+  expect described(tab, "Dogwood & 1st") == "unmarked"
+  tab.click("Undo")
+  expect described(tab, "Dogwood & 1st") == "height 2"
+  tab.click("Birch & 2nd")
+  expect described(tab, "Birch & 2nd") == "sign 2" and not tab.is_visible("Take it down")
+}
+
+test "a sign that the puzzle needs can't be taken down, and the keypad says why" {
+  tab = open_game()
+  tab.click("Birch & 2nd")
+  expect tab.is_disabled("Take it down")
+  expect tab.is_visible("The puzzle needs the sign at Birch & 2nd")
+}
+
+test "Murk and Pea soup have no such button" {
+  set_time_limit(120s)
+  (code, lot) = each(("murk-1", "Cedar & 1st"), ("soup-3", "Fir & 5th"))
+  tab = open_game(address: "/?puzzle={code}")
+  tab.click(lot)
+  expect tab.is_visible("{lot} has a rooftop sign") and not tab.is_visible("Take it down")
+}
+
+test "each of the two puzzles keeps its own marks and crossings" {
+  set_time_limit(120s)
+  tab = open_orders("Dogwood")
+  mark(tab, "Alder & 1st", 1)
+  turn_to(tab, "Dogwood")
+  tab.click("Cross out 3 1 2 4")
+  take_down(tab, "Dogwood & 1st")
+  expect described(tab, "Alder & 1st") == "unmarked" and tab.is_disabled("Undo")
+  expect tab.is_visible("Cross out 3 1 2 4") and tab.count(css(".orders s")) == 0
+  mark(tab, "Fog on Birch", 0)
+  tab.click("Put the sign back")
+  expect tab.address() == "/?puzzle=haze-1" and notice(tab) == "" and tab.is_disabled("Undo")
+  expect described(tab, "Alder & 1st") == "height 1" and tab.texts(css(".orders s")) == ["3 1 2 4"]
+  expect described(tab, "Fog on Birch") == "unmarked"
+  tab.back()
+  expect tab.address() == "/?puzzle=haze-1-d1" and described(tab, "Fog on Birch") == "depth 0"
+}
+
+test "both buttons work by keyboard, and leave the focus on the lot" {
+  tab = open_game()
+  press_all(tab, "down down down tab tab tab")
+  expect tab.is_focused("Take it down")
+  tab.press("enter")
+  expect tab.is_focused("Dogwood & 1st")
+  expect tab.is_visible(css("[role=status]", text: "Sign down at Dogwood & 1st"))
+  tab.press("up")
+  for _ in 0..8 { tab.press("tab") }
+  expect tab.is_focused("Put the sign back")
+  tab.press("space")
+  expect tab.is_focused("Dogwood & 1st") and described(tab, "Dogwood & 1st") == "sign 3"
+}
+
+// A number takes the place of the first button, and Restart takes the place of the second.
+test "a double click on either button changes no mark" {
+  tab = open_game()
+  mark(tab, "Alder & 1st", 1)
+  tab.click("Dogwood & 1st")
+  tab.double_click("Take it down")
+  expect described(tab, "Dogwood & 1st") == "unmarked"
+  wait(1s)
+  tab.double_click("Put the sign back")
+  expect tab.address() == "/?puzzle=haze-1" and described(tab, "Alder & 1st") == "height 1"
+}
+
+test "a solved puzzle's sign comes down too, and the win is still there when it goes back" {
+  set_time_limit(120s)
+  tab = open_game(address: "/?puzzle=haze-2")
+  solve_second(tab)
+  take_down(tab, "Cedar & 4th")
+  expect tab.is_visible("15 heights and 4 fog depths to find")
+  press_all(tab, "2")
+  tab.click("Restart")
+  tab.click("Put the sign back")
+  expect tab.has_text(css(".advice"), "That makes 1 city solved.")
+}
+
+test "neither button makes a laptop's panels any taller" {
+  set_time_limit(240s)
+  (width, height) = each((1024, 768), (1280, 800), (1366, 650))
+  tab = open_game(address: "/?puzzle=mist-13")
+  tab.resize(width, height)
+  before = tab.bounding_box("Hint")
+  tab.click("Dogwood & 2nd")
+  expect tab.bounding_box("Hint") == before
+  tab.click("Take it down")
+  expect tab.bounding_box("Hint") == before
+}
+
+test "random use never breaks a puzzle with a sign down" {
+  set_time_limit(240s)
+  tab = open_game(address: "/?puzzle=haze-2")
+  tab.click("Take it down")
+  tab.run_random_steps(40)
 }
 
 test "the worksheet has the orders that the sign ruled out" {

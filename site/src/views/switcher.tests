@@ -91,3 +91,21 @@ test "a win comes into sight, and the next puzzle starts at the keypad" {
   wait_for_board(tab)
   expect_in_sight(tab, "Marks")
 }
+
+test "on a phone, the board stays in sight as a sign comes down and goes back" {
+  set_time_limit(120s)
+  tab = open_on_phone("/?puzzle=mist-13")
+  tab.tap("Alder & 2nd")
+  expect_in_sight(tab, "Marks")
+  always(() => tab.is_visible(css(".board")), () => tab.tap("Take it down"))
+  expect tab.address() == "/?puzzle=mist-13-a2"
+  for (button, panel) in [("Orders", "Worksheet"), ("Hints", "Advice"), ("Keypad", "Marks")] {
+    tab.tap(button)
+    expect_in_sight(tab, panel)
+    expect tab.is_visible("Sign down at Alder & 2nd")
+  }
+
+  always(() => tab.is_visible(css(".board")), () => tab.tap("Put the sign back"))
+  expect tab.address() == "/?puzzle=mist-13" and described(tab, "Alder & 2nd") == "sign 1"
+  expect_in_sight(tab, "Marks")
+}
