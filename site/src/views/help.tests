@@ -40,3 +40,9 @@ test "the help explains the worksheet, and the Escape that closes it leaves a tr
   tab.press("escape")
   expect not tab.is_visible(css(".help")) and tab.is_visible("A trial of 4 2 3 1, at depth 0.")
 }
+
+test "the help mentions both of a sign's buttons" {
+  tab = open_game()
+  tab.click("How to play")
+  for label in ["Take it down", "Put the sign back"] { expect tab.has_text(css(".help"), label) }
+}
