@@ -20,7 +20,6 @@ pub view Help(on.close) {
       <Practice/>
     </div>
     <AboutOrders/>
-    <AboutSigns/>
     <details>
       <summary>"Keys"</summary>
       <p>"The arrows move, and a number marks the selected lot or fog gauge."</p>
@@ -52,6 +51,11 @@ view Rules() {
       "Every height and depth can be deduced. Click an edge number to look along its street, "
       "as you've marked it so far."
     </li>
+    <li>
+      <strong>"Make it harder. "</strong>
+      "In Haze and Mist, select a sign and choose “Take it down”, unless the puzzle needs it. "
+      "“Put the sign back” returns to the ordinary puzzle. Each keeps its own marks."
+    </li>
   </ol>
 }
 
@@ -76,22 +80,6 @@ view AboutOrders() {
       <strong>"Mark the rest. "</strong>
       "“Mark these” gives the street's lots and fog just the numbers that the uncrossed orders leave: "
       "firm if there's one, and otherwise in pencil."
-    </li>
-  </ul>
-}
-
-view AboutSigns() {
-  <h3>"A harder puzzle"</h3>
-  <ul class="halves">
-    <li>
-      <strong>"Do without a sign. "</strong>
-      "In Haze and Mist, select a sign and choose “Take it down”. "
-      "The button is off if the puzzle can't be deduced without that sign."
-    </li>
-    <li>
-      <strong>"One at a time. "</strong>
-      "The harder puzzle keeps its own marks, and counts as one more solved. "
-      "“Put the sign back” returns to the ordinary one."
     </li>
   </ul>
 }

@@ -45,4 +45,9 @@ test "the help mentions both of a sign's buttons" {
   tab = open_game()
   tab.click("How to play")
   for label in ["Take it down", "Put the sign back"] { expect tab.has_text(css(".help"), label) }
+
+  // The help still fits a laptop's window, down to the button that closes it.
+  tab.resize(1280, 800)
+  (help, close) = (tab.bounding_box(css(".help")), tab.bounding_box("Into the fog"))
+  expect close.y + close.height <= help.y + help.height
 }
