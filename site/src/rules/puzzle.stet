@@ -32,8 +32,15 @@ pub fn Puzzle.without_sign(self, spot: Spot, patience: Int) -> Puzzle? {
   claim if result is some(harder) { harder.lacks_only_sign(self, spot) }
 
   if @clues.sign_at(spot) is none { return none }
-  signs = @clues.signs.filter(sign => sign.spot() != spot)
-  Puzzle.by_deduction(Clues { ..@clues, signs }, patience)
+  fewer = Clues { ..@clues, signs: @clues.signs.filter(sign => sign.spot() != spot) }
+
+  // The old answer still fits, so it's the harder puzzle's only one.
+  prove every other: Spot {
+    if other != spot { fewer.sign_at(other) == @clues.sign_at(other) }
+  }
+
+  prove solves(@answer, fewer)
+  Puzzle.by_deduction(fewer, patience)
 }
 
 // This spot's sign has gone, and no count, other sign, height or depth has changed.
