@@ -32,3 +32,32 @@ I found two small bugs, both in a phone's layout. I found no wrong puzzle, count
 - **Play.** I made 1,560 random steps in two tabs, at every level, and compared the page with a model of my own after each. They covered marks, pencil, crossings, trials, "Mark these", hints, Undo, Redo, Restart, wins, reloads, and signs going down and back. Nothing differed.
 - **The rest.** Odd addresses, keys while a puzzle loads or the help is open, 25 quick presses of Next in Pea soup, a frozen tab, Back from another page, dragging each bank of a 6×6 by mouse and by touch, and windows from 320 to 1280 wide.
 - **What's called proved.** That a save holds all of a game's crossings isn't proved. In a copy that left the avenues' crossings out of each save, all 172 claims were still proved, and only tests failed. README.md now says so.
+
+## 2027-01-08, a second review, at 3af857e
+
+I looked where the review above didn't, and found two small bugs, both under a device's accessibility settings. I found no wrong puzzle, hint or win. The code hasn't changed since that review, so its two bugs are still open. The page was built with `stet release` and tried in Chromium, with emulated devices and settings. No real phone or screen reader was tried.
+
+### Bugs
+
+1. **Under a light high-contrast theme, the street view's numbers can't be read.**
+   - Input: with `forced-colors: active` and a light scheme, open `?puzzle=haze-1`, mark Birch & 1st as 4, and click Birch's fog gauge.
+   - Right: the street view's heights, its "1 of 1" and "2 of 3", and the selected street's name can be read, as they can under a dark high-contrast theme. SPEC.md says that selecting a street shows its view, and this setting is for people who need more contrast.
+   - Seen: all of those but the sign's 2 are nearly white on white, and so is the outline of the selected gauge. In a trial, the chosen order's depths are nearly black on dark blue. The board's marks and counts can still be read.
+2. **With reduced motion, the board stays blank after the browser's graphics restart.**
+   - Input: with `prefers-reduced-motion: reduce`, open `?puzzle=haze-1`, and restart the GPU process, as a driver's reset would. I used DevTools' `Browser.crashGpuProcess`.
+   - Right: both pictures come back by themselves, as they do without that setting.
+   - Seen: the board and the street view were still empty 20 seconds later, in both of two tries, though the browser had restored both canvases. Clicking where a lot had been brought them back.
+
+### For the owner to decide
+
+- **One lot can have the focus while a number marks another.** In haze-1, mark Alder & 1st as 1. Press the mouse on Cedar & 3rd, let it go just over the line in Cedar & 2nd, and type 4. Cedar & 3rd has the focus ring, and Alder & 1st becomes 4. Moving the focus to a lot by script does the same, so a screen reader that moves the focus without a click may too. The help does say that a number marks the selected lot, and Undo takes it back.
+- **If the request for the worker's script stalls, no puzzle opens.** haze-5 still said "The fog is rolling in…" after 60 seconds. When that request fails outright, the page makes the puzzle itself.
+
+### What I tried
+
+- **The rest of Pea soup.** Hints finished Nos. 2,001 to 9,999 within 12 orders. The slowest, soup-7733, opens in about 6 seconds. At 24 addresses, six of each level, the page has the same counts and signs' places as the rules have when they're built natively.
+- **Storage.** When it's full or blocked, the page says that it couldn't save, and play goes on. Once there was room again, the next step saved all of the marks. A save from before the worksheet opens, and so does one with impossible marks and crossings. With 5,000 solved puzzles saved, a mark takes about 0.15 seconds.
+- **Pointers.** I made 2,000 random taps, clicks, drags, resizes and steps Back, of which 108 were drags with a key or a resize in the middle. After each, the board's marks were the saved ones, a phone had one panel in front, and there was no error.
+- **Keys.** Tab's order, Escape in the help during a trial, keys after the focused button turns off, Caps Lock, the number pad, and digits that need Shift.
+- **Windows.** Tablets both ways up, screens up to 3440 wide, a default font of 24 pixels, and long hints and lists of depths on a phone.
+- **A long visit.** Two idle minutes, opening the help 40 times and going through 150 puzzles took the page's heap from 6 MB to 8.
