@@ -15,6 +15,17 @@ pub fn open_game(address: Str = "/", browser: Str = "tab") -> BrowserTab {
   tab
 }
 
+// Opens a puzzle on a touch screen, where buttons are larger than they are for a mouse.
+pub fn open_on_phone(address: Str, width: Int, height: Int) -> BrowserTab {
+  tab = open_blank_tab()
+  tab.add_touch_screen()
+  tab.resize(width, height)
+  tab.visit(address)
+  tab.set_frame_rate(5)
+  wait_for_board(tab)
+  tab
+}
+
 // Opens a puzzle with a mark on each spot that has no sign. The pictures are still, and sharp.
 pub fn open_marked(id: PuzzleId, mark_at: fn(Spot) -> Mark) -> (BrowserTab, Game) {
   var game = Game(id.puzzle()), progress = Progress {}

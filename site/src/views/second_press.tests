@@ -1,0 +1,91 @@
+// A sign's button goes once it's been pressed, so a second press lands on whatever is there next.
+import test_tabs { BrowserTab, css, wait }
+import ../player { described, mark, open_game, open_on_phone, turn_to, wait_for_board }
+
+with test_tabs
+
+type Hand = mouse | finger
+
+// How far along the button it's pressed, and how long the second press comes after the first.
+const ways = [(0.5, 700ms), (0.06, 150ms), (0.94, 150ms), (0.06, 3s), (0.94, 3s)]
+
+fn open_for(hand: Hand, address: Str) -> BrowserTab {
+  if hand == :mouse { open_game(address: address) } else { open_on_phone(address, 390, 700) }
+}
+
+// Presses whatever is at a point of the window.
+fn press_at(tab: BrowserTab, hand: Hand, x: F64, y: F64) {
+  page = tab.bounding_box(css("html"))
+  if hand == :mouse {
+    tab.point_at(css("html"), x - page.x, y - page.y)
+    tab.pointer_down()
+    tab.pointer_up()
+  } else {
+    tab.finger_down(css("html"), x - page.x, y - page.y)
+    tab.finger_up()
+  }
+}
+
+fn press_twice(tab: BrowserTab, hand: Hand, label: Str, along: F64, gap: Duration) {
+  button = tab.bounding_box(label)
+  for pause in [1s, gap] {
+    wait(pause)
+    press_at(tab, hand, button.x + along * button.width, button.y + button.height / 2.0)
+  }
+}
+
+fn load(tab: BrowserTab, code: Str) {
+  tab.visit("/?puzzle={code}")
+  wait_for_board(tab)
+}
+
+test "two presses on Put the sign back leave the ordinary puzzle's mark and crossing" {
+  set_time_limit(240s)
+  hand = each(Hand.mouse, Hand.finger)
+  tab = open_for(hand, "/?puzzle=haze-1")
+  mark(tab, "Alder & 1st", 1)
+  turn_to(tab, "Dogwood")
+  tab.press("o")
+  tab.click("Cross out 3 1 2 4")
+  tab.press("o")
+  for (along, gap) in ways {
+    tab.click("Dogwood & 1st")
+    tab.click("Take it down")
+    press_twice(tab, hand, "Put the sign back", along, gap)
+    load(tab, "haze-1")
+    expect described(tab, "Alder & 1st") == "height 1"
+    turn_to(tab, "Dogwood")
+    tab.press("o")
+    expect tab.texts(css(".orders s")) == ["3 1 2 4"]
+    tab.press("o")
+  }
+}
+
+test "two presses on Take it down leave the harder puzzle's mark, and Restart still doesn't ask" {
+  set_time_limit(240s)
+  hand = each(Hand.mouse, Hand.finger)
+  tab = open_for(hand, "/?puzzle=haze-1-d1")
+  mark(tab, "Dogwood & 1st", 3)
+  for (along, gap) in ways {
+    tab.click("Put the sign back")
+    press_twice(tab, hand, "Take it down", along, gap)
+    load(tab, "haze-1-d1")
+    expect described(tab, "Dogwood & 1st") == "height 3"
+    expect tab.count(css(".board [aria-description=unmarked]")) == 18
+  }
+
+  tab.click("Restart")
+  expect described(tab, "Dogwood & 1st") == "unmarked"
+  tab.click("Undo")
+  expect described(tab, "Dogwood & 1st") == "height 3"
+}
+
+test "a double click on Put the sign back doesn't leave the focus on Restart" {
+  tab = open_game()
+  mark(tab, "Alder & 1st", 1)
+  tab.click("Dogwood & 1st")
+  tab.click("Take it down")
+  wait(1s)
+  tab.double_click("Put the sign back")
+  expect tab.address() == "/?puzzle=haze-1" and not tab.is_focused("Restart")
+}
