@@ -78,6 +78,13 @@ pub fn press_all(tab: BrowserTab, keys: Str) {
   for key in keys.split(' ') { tab.press(key) }
 }
 
+// Fills in haze-2, where a key does nothing on a sign.
+pub fn solve_second(tab: BrowserTab) {
+  tab.click("Alder & 1st")
+  press_all(tab, "2 right 1 right 4 right 3 right 3 down 1 left 2 left 3 left 4 left 1")
+  press_all(tab, "down 4 right 3 right 2 right 1 right 2 down 0 left 4 left 1 left 2 left 3")
+}
+
 // Holds a key, such as "2" or "ctrl+z", until it has repeated once.
 pub fn hold(tab: BrowserTab, chord: Str) {
   keys = chord.split('+').list()

@@ -1,6 +1,8 @@
 // A sign's button goes once it's been pressed, so a second press lands on whatever is there next.
 import test_tabs { BrowserTab, css, wait }
-import ../player { described, mark, open_game, open_on_phone, turn_to, wait_for_board }
+import ../player {
+  described, mark, open_game, open_on_phone, solve_second, turn_to, wait_for_board,
+}
 
 with test_tabs
 
@@ -88,4 +90,49 @@ test "a double click on Put the sign back doesn't leave the focus on Restart" {
   wait(1s)
   tab.double_click("Put the sign back")
   expect tab.address() == "/?puzzle=haze-1" and not tab.is_focused("Restart")
+}
+
+// Presses a sign's button, and finds no control in any part of its place but the one that undoes
+// it.
+fn expect_place_kept(tab: BrowserTab, label: Str) {
+  wait(1s)
+  tab.hover(label)  // This scrolls to it, if it has to.
+  (place, address) = (tab.bounding_box(label), tab.address())
+  tab.click(label)
+  expect tab.address() != address
+  others = tab.bounding_boxes(css("button:not(.sign-button), .grip"))
+  expect others.filter(it => it.overlaps(place)) == []
+}
+
+// What may have moved the keypad, or may move it when the other puzzle opens.
+type Setting = plain | hint | trial | solved
+
+test "in any window, no other control takes the place of a sign's button" {
+  set_time_limit(240s)
+  setting = each(Setting.plain, Setting.hint, Setting.trial, Setting.solved)
+  hand = each(Hand.mouse, Hand.finger)
+  tab = open_for(hand, "/?puzzle=haze-2")
+  if setting == :solved { solve_second(tab) }
+
+  windows = match hand {
+    :mouse => [(1280, 800), (1600, 950), (1024, 520), (800, 600)]
+    :finger => [(390, 700), (360, 640), (768, 1024), (844, 390)]
+  }
+
+  for (width, height) in windows {
+    tab.resize(width, height)
+    for label in ["Take it down", "Put the sign back"] {
+      if setting == :hint { tab.press("h") }
+      tab.click("Cedar & 4th")
+      if setting == :trial {
+        turn_to(tab, "Cedar")
+        tab.press("o")
+        if not tab.is_visible(css(".orders")) { tab.press("o") }
+        tab.click(css(".orders li:first-child .order"))
+      }
+
+      if tab.is_visible("Keypad") { tab.click("Keypad") }
+      expect_place_kept(tab, label)
+    }
+  }
 }

@@ -1,6 +1,6 @@
 import test_tabs { BrowserTab, css, wait }
 import ../player {
-  described, mark, open_game, open_orders, press_all, selected, turn_to, wait_for_board,
+  described, mark, open_game, open_orders, press_all, selected, solve_second, turn_to, wait_for_board,
 }
 import ../rules/grid
 import ../rules/outlook { End }
@@ -145,13 +145,6 @@ test "the worksheet has the orders that the sign ruled out" {
     and tab.texts(css(".orders li"))[0] == "1 3 2 4 depth 1 or 2"
   turn_to(tab, "1st")
   expect how_many(tab) == "14 orders fit 1st" and tab.count(css(".orders li")) == 0
-}
-
-// Fills in haze-2, where a key does nothing on a sign.
-fn solve_second(tab: BrowserTab) {
-  tab.click("Alder & 1st")
-  press_all(tab, "2 right 1 right 4 right 3 right 3 down 1 left 2 left 3 left 4 left 1")
-  press_all(tab, "down 4 right 3 right 2 right 1 right 2 down 0 left 4 left 1 left 2 left 3")
 }
 
 test "a win with a sign down is one more, and leaves the city's other puzzles blank" {
