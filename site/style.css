@@ -12,6 +12,7 @@
   --right: #6fe0ae;
   --wrong: #ff8d98;
   --radius: 10px;
+  --sign-width: 4.5rem;
   --font-sans: "Avenir Next", "Segoe UI", Helvetica, Arial, sans-serif;
   --font-heading: "Iowan Old Style", Palatino, Georgia, "Times New Roman", serif;
 

@@ -115,10 +115,13 @@ pub fn open_level(level: Level) {
   if level != @puzzle_id.level { open(@saved.value.latest_at(level)) }
 }
 
+// The page isn't scrolled, which would bring another control under the pointer.
+pub fn move_sign(id: PuzzleId) { router.step("?puzzle={id.code()}") }
+
 pub fn put_sign_back() {
   lot = @sign_down else return
   select(Cursor { ..@selection, spot: lot.spot() })
-  open(@puzzle_id.ordinary())
+  move_sign(@puzzle_id.ordinary())
 }
 
 pub fn pick(spot: Spot) { select(@selection.picked(spot)) }

@@ -1,11 +1,14 @@
+/* The second column is for a sign's button, and is otherwise empty. */
 .keypad {
   display: grid;
+  grid-template-columns: minmax(0, 1fr) auto;
   align-content: center;
-  gap: 0.5rem;
+  row-gap: 0.5rem;
 }
 
 header {
   display: flex;
+  grid-column: span 2;
   align-items: center;
   justify-content: space-between;
   gap: 0.5rem;
@@ -21,14 +24,11 @@ header {
   display: grid;
   grid-auto-columns: minmax(0, 1fr);
   grid-auto-flow: column;
+  grid-column: 1;
   gap: 0.4rem;
 }
 
-/* The last column is for "Put the sign back". */
-.tools {
-  grid-template-columns: repeat(5, minmax(0, 1fr));
-  grid-auto-columns: max(4.5rem, 20%);
-}
+.keypad:has(> :global(.sign-button)) .tools { gap: 0; }
 
 button { touch-action: manipulation; }
 

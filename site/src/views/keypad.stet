@@ -27,8 +27,8 @@ pub view Keypad(game: Game) {
           "{number}"
         </button>
       }
-      if @harder is some(id) { <TakeDownButton harder={id} is_needed={@is_needed}/> }
     </div>
+    if @harder is some(id) { <TakeDownButton harder={id} is_needed={@is_needed}/> }
     <div class="tools">
       <button class="ghost" aria-pressed={session.is_pencil} on.click={session.toggle_pencil()}>
         <Icon name={icons.pencil}/>"Pencil"
@@ -45,8 +45,8 @@ pub view Keypad(game: Game) {
       <button class="ghost" disabled={game == Game(game.puzzle)} on.click={session.start_over()}>
         <Icon name={icons.rotate_ccw}/>"Restart"
       </button>
-      if session.sign_down is not none { <PutBackButton/> }
     </div>
+    if session.sign_down is not none { <PutBackButton/> }
   </section>
 }
 

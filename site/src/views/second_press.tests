@@ -1,5 +1,5 @@
 // A sign's button goes once it's been pressed, so a second press lands on whatever is there next.
-import test_tabs { BrowserTab, css, wait }
+import test_tabs { BoundingBox, BrowserTab, css, wait }
 import ../player {
   described, mark, open_game, open_on_phone, solve_second, turn_to, wait_for_board,
 }
@@ -94,13 +94,20 @@ test "a double click on Put the sign back doesn't leave the focus on Restart" {
 
 // Presses a sign's button, and finds no control in any part of its place but the one that undoes
 // it.
-fn expect_place_kept(tab: BrowserTab, label: Str) {
+fn expect_place_kept(tab: BrowserTab, hand: Hand, label: Str) {
   wait(1s)
   tab.hover(label)  // This scrolls to it, if it has to.
-  (place, address) = (tab.bounding_box(label), tab.address())
+  (button, address) = (tab.bounding_box(label), tab.address())
+  is_scrolled = tab.bounding_box(css("html")).y < 0.0
   tab.click(label)
   expect tab.address() != address
-  others = tab.bounding_boxes(css("button:not(.sign-button), .grip"))
+
+  // A page that gets shorter may lose its scroll bar, which a test's browser hasn't got. If it was
+  // scrolled it also slips down, and "Orders" is just above.
+  bar = if hand == :mouse { 17.0 } else { 0.0 }
+  place = BoundingBox { ..button, x: button.x - bar, width: button.width + bar }
+  allowed = if is_scrolled { ".sign-button, .orders-button" } else { ".sign-button" }
+  others = tab.bounding_boxes(css("button:not({allowed}), .grip"))
   expect others.filter(it => it.overlaps(place)) == []
 }
 
@@ -132,7 +139,7 @@ test "in any window, no other control takes the place of a sign's button" {
       }
 
       if tab.is_visible("Keypad") { tab.click("Keypad") }
-      expect_place_kept(tab, label)
+      expect_place_kept(tab, hand, label)
     }
   }
 }

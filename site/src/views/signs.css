@@ -6,13 +6,20 @@
   line-height: 1.15;
 }
 
-/* Each button joins one of the keypad's rows, since a laptop has no height to spare. */
+/* Both buttons have the same place, so a second press on one finds the other. Nothing that marks is
+   above or below it, or within a scroll bar's width, since the other puzzle's page may be shorter. */
 .sign-button {
+  grid-area: 2 / 2 / span 2;
+  width: var(--sign-width);
   height: auto;
+  margin-left: 18px;
   padding: 0 0.3rem;
   border: 1px solid rgb(255 212 121 / 0.5);
   background: none;
   color: var(--lamp);
+  font-size: 0.8rem;
+  line-height: 1.2;
+  white-space: normal;
   touch-action: manipulation;
 }
 
@@ -21,14 +28,7 @@
   color: var(--night);
 }
 
-.take-down { grid-column: span 3; }
-
-.put-back {
-  font-size: 0.8rem;
-  line-height: 1.2;
-  white-space: normal;
-}
-
 @media (max-width: 760px) {
   .sign-notice { font-size: 0.8rem; }
+  .sign-button { margin-left: 0.4rem; }
 }

@@ -13,11 +13,11 @@ pub view SignNotice() {
 // The keypad's prompt says which sign this is, or why it has to stay.
 pub view TakeDownButton(harder: PuzzleId, is_needed: Bool) {
   <button
-    class="sign-button take-down"
+    class="sign-button"
     aria-describedby="prompt"
     disabled={is_needed}
     on.click={
-      session.open(harder)
+      session.move_sign(harder)
       focus_lot()
     }
   >
@@ -27,7 +27,7 @@ pub view TakeDownButton(harder: PuzzleId, is_needed: Bool) {
 
 pub view PutBackButton() {
   <button
-    class="sign-button put-back"
+    class="sign-button"
     aria-describedby="sign-notice"
     on.click={
       session.put_sign_back()

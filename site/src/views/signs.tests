@@ -93,9 +93,11 @@ test "both buttons work by keyboard, and leave the focus on the lot" {
   expect tab.is_focused("Put the sign back")
   tab.press("space")
   expect tab.is_focused("Dogwood & 1st") and described(tab, "Dogwood & 1st") == "sign 3"
+  tab.back()
+  expect tab.address() == "/?puzzle=haze-1-d1"
 }
 
-// A number takes the place of the first button, and Restart takes the place of the second.
+// Each button takes the place of the other.
 test "a double click on either button changes no mark" {
   tab = open_game()
   mark(tab, "Alder & 1st", 1)
