@@ -1,0 +1,38 @@
+// A number marks the selected spot, so that has to be the one which has the focus.
+import test_tabs { BrowserTab, css }
+import ../player { described, mark, open_game, selected }
+
+with test_tabs
+
+// Presses the mouse on a spot, and lets it go just over its west edge.
+fn slip_off(tab: BrowserTab, spot: Str) {
+  tab.point_at(spot, 4.0, 40.0)
+  tab.pointer_down()
+  tab.point_at(spot, -4.0, 40.0)
+  tab.pointer_up()
+}
+
+fn street(tab: BrowserTab) -> Text { tab.texts(css(".street h2")).join("") }
+
+test "a number marks the spot that got the focus by a press that slipped, or with no press" {
+  tab = open_game()
+  mark(tab, "Alder & 1st", 1)
+  slip_off(tab, "Cedar & 3rd")
+  tab.press("4")
+  expect ["Cedar & 3rd", "Alder & 1st", "Cedar & 2nd"].map(it => described(tab, it))
+    == ["height 4", "height 1", "unmarked"]
+  expect selected(tab) == "Cedar & 3rd"
+  tab.focus("Fog on Cedar")
+  tab.press("2")
+  expect described(tab, "Fog on Cedar") == "depth 2" and described(tab, "Cedar & 3rd") == "height 4"
+}
+
+test "a first click or tap doesn't turn the street view, and a second does" {
+  is_tap = each(false, true)
+  tab = open_game()
+  expect street(tab) == "Alder Boulevard"
+  for shown in ["Cedar Boulevard", "3rd Avenue", "Cedar Boulevard"] {
+    if is_tap { tab.tap("Cedar & 3rd") } else { tab.click("Cedar & 3rd") }
+    expect street(tab) == shown
+  }
+}
