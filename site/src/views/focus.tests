@@ -1,6 +1,8 @@
 // A number marks the selected spot, so that has to be the one which has the focus.
+import random
 import test_tabs { BrowserTab, css }
 import ../player { described, mark, open_game, selected }
+import ../rules/grid
 
 with test_tabs
 
@@ -34,5 +36,35 @@ test "a first click or tap doesn't turn the street view, and a second does" {
   for shown in ["Cedar Boulevard", "3rd Avenue", "Cedar Boulevard"] {
     if is_tap { tab.tap("Cedar & 3rd") } else { tab.click("Cedar & 3rd") }
     expect street(tab) == shown
+  }
+}
+
+type Move = click | tap | slip | right_click | focus | count | key
+
+test "however a spot gets the focus, it's the selected one, and a number marks no other" {
+  set_time_limit(240s)
+  keys = "up down left right t h enter space tab shift+tab ctrl+z".split(' ').list()
+  spots = grid.spots(4).map(spot => spot.title())
+  var rng = random.new(each(1, 2))
+  tab = open_game()
+  for _ in 0..40 {
+    spot = spots[rng.below(spots.size)]
+    match Move.all[rng.below(Move.all.size)] {
+      :click => tab.click(spot)
+      :tap => tab.tap(spot)
+      :slip => slip_off(tab, spot)
+      :right_click => tab.right_click(spot)
+      :focus => tab.focus(spot)
+      :count => tab.click("2nd Avenue from the north")
+      :key => tab.press(keys[rng.below(keys.size)])
+    }
+
+    if tab.count(css(".board [aria-current]:focus")) == 0 { continue }
+    focused = tab.name_of(css(":focus"))
+    expect selected(tab) == focused
+    others = spots.filter(it => it != focused)
+    before = others.map(it => described(tab, it))
+    tab.press("{1 + rng.below(3)}")
+    expect others.map(it => described(tab, it)) == before
   }
 }
