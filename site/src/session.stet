@@ -36,6 +36,7 @@ var ordinary: Puzzle? = none
 // This is none while the puzzle is being made.
 pub var current: Game? = none
 pub var selection = Cursor {}
+var awaits_first_click = false  // The selected spot has had only the focus so far.
 pub var is_pencil = false
 pub var shows_orders = false
 pub var in_front = Panel.keypad  // A phone shows only this one.
@@ -124,7 +125,17 @@ pub fn put_sign_back() {
   move_sign(@puzzle_id.ordinary())
 }
 
-pub fn pick(spot: Spot) { select(@selection.picked(spot)) }
+pub fn follow_focus(spot: Spot) {
+  if spot == @selection.spot { return }
+  select(@selection.picked(spot))
+  @awaits_first_click = true
+}
+
+// A press gives the focus before it clicks, and the two together mustn't turn the corner.
+pub fn pick(spot: Spot) {
+  is_picked = @awaits_first_click and spot == @selection.spot
+  select(if is_picked { @selection } else { @selection.picked(spot) })
+}
 
 pub fn turn_to(street: Street) { select(@selection.turned_to(street)) }
 
@@ -137,6 +148,7 @@ pub fn move_selection(down: i8, east: i8) {
 fn select(cursor: Cursor) {
   if cursor != @selection { end_trial() }
   @selection = cursor
+  @awaits_first_click = false
   @held_fog = none
 }
 

@@ -33,6 +33,7 @@ pub view Board(game: Game) {
         aria-description={describe_spot(game, spot)}
         aria-current={spot == session.selection.spot}
         tabindex={if spot == session.selection.spot { 0 } else { -1 }}
+        on.focus={session.follow_focus(spot)}
         on.click={session.pick(spot)}
       />
     }

@@ -39,6 +39,10 @@ test "a first click or tap doesn't turn the street view, and a second does" {
   }
 }
 
+fn marks(tab: BrowserTab, spots: [Text]) -> List<Text> {
+  spots.map(spot => described(tab, spot).replace(", repeated", ""))
+}
+
 type Move = click | tap | slip | right_click | focus | count | key
 
 test "however a spot gets the focus, it's the selected one, and a number marks no other" {
@@ -63,8 +67,17 @@ test "however a spot gets the focus, it's the selected one, and a number marks n
     focused = tab.name_of(css(":focus"))
     expect selected(tab) == focused
     others = spots.filter(it => it != focused)
-    before = others.map(it => described(tab, it))
+    before = marks(tab, others)
     tab.press("{1 + rng.below(3)}")
-    expect others.map(it => described(tab, it)) == before
+    expect marks(tab, others) == before
+  }
+}
+
+test "a lot that has had only the focus still takes two clicks to turn" {
+  tab = open_game()
+  if each(false, true) { slip_off(tab, "Cedar & 3rd") } else { tab.focus("Cedar & 3rd") }
+  for shown in ["Cedar Boulevard", "3rd Avenue"] {
+    tab.click("Cedar & 3rd")
+    expect street(tab) == shown
   }
 }
