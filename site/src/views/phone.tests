@@ -1,0 +1,70 @@
+// Where things are on a touch screen.
+import test_tabs { BoundingBox, BrowserTab, css }
+import ../player { open_on_phone, turn_to, wait_for_board }
+
+with test_tabs
+
+const upright = [(390, 700), (375, 667), (360, 640)]
+
+fn holds(outer: BoundingBox, inner: BoundingBox) -> Bool {
+  outer.x <= inner.x
+    and inner.x + inner.width <= outer.x + outer.width
+    and outer.y <= inner.y
+    and inner.y + inner.height <= outer.y + outer.height
+}
+
+fn resize(tab: BrowserTab, width: Int, height: Int) -> BoundingBox {
+  tab.resize(width, height)
+  BoundingBox { x: 0.0, y: 0.0, width: F64(width), height: F64(height) }
+}
+
+// The header's buttons and any notice are whole, and none covers another.
+fn expect_header_in(tab: BrowserTab, window: BoundingBox) {
+  expect ["How to play", "Previous puzzle", "Next puzzle"].all(it => tab.is_visible(it))
+  parts = tab.bounding_boxes(css(".page > header :is(hgroup, button, .stepper > span)"))
+  for at, part in parts {
+    expect holds(window, part) and not parts[0..at].any(it => it.overlaps(part))
+  }
+
+  if tab.has_text(css("hgroup"), "Sign down") {
+    expect holds(tab.bounding_box(css("hgroup")), tab.bounding_box(css(".sign-notice")))
+    expect not tab.overflows_horizontally(css(".sign-notice"))
+  }
+}
+
+// The places of the board and the street view, in each of these windows.
+fn pictures_in(tab: BrowserTab, windows: [(Int, Int)]) -> List<BoundingBox> {
+  windows.flat_map(((width, height)) => {
+    expect_header_in(tab, resize(tab, width, height))
+    tab.bounding_boxes(css("canvas"))
+  })
+}
+
+fn open_street(code: Str) -> BrowserTab {
+  tab = open_on_phone("/?puzzle={code}", 390, 700)
+  tab.tap("Street")
+  tab
+}
+
+test "a longer number or a sign that's down moves neither the board nor the street view" {
+  set_time_limit(240s)
+  (first, others) =
+    each(("mist-1", "mist-13 mist-13-d2 mist-102 mist-102-d2"), ("soup-1", "soup-9999"))
+  places = pictures_in(open_street(first), upright)
+  expect places.size == 6 and places.all(it => it.width > 239.0)
+  for code in others.split(' ') { expect pictures_in(open_street(code), upright) == places }
+}
+
+test "a trial is as wide with a sign down, and the page says which sign it is" {
+  set_time_limit(240s)
+  [ordinary, harder] = ["mist-102", "mist-102-d2"].map(code => {
+    tab = open_street(code)
+    expect tab.is_visible("Sign down at Dogwood & 2nd") == (code == "mist-102-d2")
+    turn_to(tab, "Birch")
+    tab.tap("Orders")
+    tab.tap("Try 1 4 2 3 5")
+    pictures_in(tab, upright)
+  }) else panic("two puzzles were opened")
+
+  expect harder == ordinary
+}
