@@ -68,3 +68,12 @@ test "a trial is as wide with a sign down, and the page says which sign it is" {
 
   expect harder == ordinary
 }
+
+// Dogwood is the longest name, and 2nd the widest avenue.
+test "at any width from 360, the fullest header leaves the pictures where the emptiest does" {
+  set_time_limit(240s)
+  windows = List.filled_by(21, at => (360 + 20 * at, 640 + 15 * at))
+  fullest = open_street("mist-9990-d2")
+  expect fullest.is_visible("Sign down at Dogwood & 2nd")
+  expect pictures_in(fullest, windows) == pictures_in(open_street("haze-1"), windows)
+}
