@@ -139,9 +139,33 @@ main {
   }
 
   main { grid-template: auto minmax(0, 1fr) auto / minmax(0, 1fr); align-items: stretch; gap: 0.25rem; }
-  .page > header { gap: 0.15rem 0.25rem; padding: 0.15rem 0 0.25rem; }
-  hgroup:has(p:not(:empty)) h1 { font-size: 1.05rem; line-height: 1; }
-  .page > header .segmented { order: 1; width: 100%; }
+
+  /* The header's height doesn't depend on its words. The title gets the width that's left. */
+  .page > header {
+    display: grid;
+    grid-template-columns: minmax(0, 1fr) auto auto;
+    gap: 0.15rem 0;
+    padding: 0.15rem 0 0.25rem;
+  }
+
+  .page > header .segmented { grid-area: 2 / 1 / auto / span 3; width: 100%; }
+  .page > header > button { padding-inline: 0.55rem; }
+  .stepper { font-size: 0.9rem; }
+  .stepper button { min-width: 0; max-width: 9vw; }
+
+  /* If the notice of a sign needs two lines, it pushes the title out. */
+  .page hgroup {
+    display: flex;
+    flex-flow: column nowrap;
+    justify-content: flex-end;
+    gap: 0;
+    height: 2rem;
+    margin: 0;
+    overflow: hidden;
+  }
+
+  h1 { margin-block: auto; font-size: min(1.4rem, 5.4vw); white-space: nowrap; }
+  hgroup:has(p:not(:empty)) h1 { padding-bottom: 0.15rem; font-size: 1.05rem; line-height: 0.85rem; }
   .segmented button { flex: 1 1 auto; padding-inline: 0.2rem; font-size: 0.8rem; }
 
   .board,

@@ -29,6 +29,6 @@
 }
 
 @media (max-width: 760px) {
-  .sign-notice { font-size: 0.8rem; }
+  .sign-notice { font-size: 0.75rem; line-height: 1rem; }
   .sign-button { margin-left: 0.4rem; }
 }
