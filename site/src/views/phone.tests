@@ -1,10 +1,11 @@
 // Where things are on a touch screen.
-import test_tabs { BoundingBox, BrowserTab, css }
-import ../player { open_on_phone, turn_to, wait_for_board }
+import test_tabs { BoundingBox, BrowserTab, css, wait }
+import ../player { described, open_on_phone, selected, turn_to }
 
 with test_tabs
 
 const upright = [(390, 700), (375, 667), (360, 640)]
+const sideways = [(844, 390), (667, 375)]
 
 fn holds(outer: BoundingBox, inner: BoundingBox) -> Bool {
   outer.x <= inner.x
@@ -76,4 +77,65 @@ test "at any width from 360, the fullest header leaves the pictures where the em
   fullest = open_street("mist-9990-d2")
   expect fullest.is_visible("Sign down at Dogwood & 2nd")
   expect pictures_in(fullest, windows) == pictures_in(open_street("haze-1"), windows)
+}
+
+// The page can't be scrolled, and shows the whole board, the header, the switcher and this panel.
+// Only a list of orders or the advice's words may run on, inside the panel.
+fn expect_in_sight(tab: BrowserTab, window: BoundingBox, panel_name: Str) {
+  expect holds(window, tab.bounding_box(css(".page")))
+  tab.scroll_by(css(".board"), 300.0, 300.0)
+  expect tab.bounding_box(css(".page")).y == 0.0 and not tab.overflows_horizontally(css("html"))
+  panel = ".panel[aria-label='{panel_name}']"
+  expect tab.is_visible(css(panel))
+  parts = tab.bounding_boxes(css(".page > header, .board, .switcher, {panel}"))
+  expect parts.size == 4
+  for at, part in parts {
+    expect holds(window, part) and not parts[0..at].any(it => it.overlaps(part))
+  }
+
+  if window.width > window.height { expect tab.bounding_box(css(".board")).width >= 280.0 }
+  edge = tab.bounding_box(css(panel))
+  inside = "{panel} :is(button, canvas, div, h2, p, ul):not(.orders ul *, .advice [role=status] *)"
+  expect tab.bounding_boxes(css(inside)).filter(it => it.height > 0.0 and not holds(edge, it)) == []
+}
+
+test "a sideways phone keeps the board in sight through a mark, a trial, a turn, a hint and a sign" {
+  set_time_limit(240s)
+  (width, height) = sideways[each(0..sideways.size)]
+  tab = open_on_phone("/?puzzle=mist-13", width, height)
+  window = resize(tab, width, height)
+  expect_in_sight(tab, window, "Marks")
+  tab.tap("Alder & 1st")
+  turn_to(tab, "Alder")
+  tab.tap("4")
+  tab.tap("Orders")
+  expect_in_sight(tab, window, "Worksheet")
+  expect tab.texts(css(".orders .heights")) == ["4 1 3 5 2", "4 1 5 3 2"]
+  tab.tap("Try 4 1 3 5 2")
+  for (across, down) in [(width, height), (height, width), (width, height)] {
+    expect_in_sight(tab, resize(tab, across, down), "Street view")
+    expect tab.has_text(css(".street p"), "A trial of 4 1 3 5 2") and selected(tab) == "Alder & 1st"
+  }
+
+  for (button, panel) in [
+    ("Hints", "Advice"),
+    ("Hint", "Advice"),
+    ("Dogwood & 2nd", "Advice"),
+    ("Keypad", "Marks"),
+    ("Take it down", "Marks"),
+    ("Put the sign back", "Marks"),
+  ] {
+    wait(600ms)
+    tab.tap(button)
+    expect_in_sight(tab, window, panel)
+  }
+
+  expect tab.address() == "/?puzzle=mist-13" and described(tab, "Alder & 1st") == "height 4"
+}
+
+test "a sideways phone shows a city of six together with its six numbers" {
+  set_time_limit(120s)
+  tab = open_on_phone("/?puzzle=soup-1", 844, 390)
+  expect tab.texts(css(".numbers button")) == ["1", "2", "3", "4", "5", "6"]
+  for (width, height) in sideways { expect_in_sight(tab, resize(tab, width, height), "Marks") }
 }
