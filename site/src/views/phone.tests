@@ -139,3 +139,39 @@ test "a sideways phone shows a city of six together with its six numbers" {
   expect tab.texts(css(".numbers button")) == ["1", "2", "3", "4", "5", "6"]
   for (width, height) in sideways { expect_in_sight(tab, resize(tab, width, height), "Marks") }
 }
+
+// These run from the smallest that README.md names to the largest, some less a browser's bars.
+const phones = [
+  (320, 548), (375, 553), (360, 640), (440, 956), (568, 320), (640, 330), (667, 375), (760, 360),
+  (761, 360), (844, 390), (956, 440), (1096, 411),
+]
+
+test "on any phone, either way up, the board is in sight with each panel, and nothing is scrolled" {
+  set_time_limit(240s)
+  (code, street) = each(
+    ("haze-1-d1", "Dogwood"),
+    ("mist-9990-d2", "Dogwood"),
+    ("murk-1", "Cedar"),
+    ("soup-3", "Fir"),
+  )
+  tab = open_on_phone("/?puzzle={code}", 390, 700)
+  turn_to(tab, street)
+  for (buttons, panel) in [
+    ("Keypad", "Marks"),
+    ("Street", "Street view"),
+    ("Hints Hint", "Advice"),
+    ("Orders", "Worksheet"),
+    ("trial", "Street view"),
+  ] {
+    tab.resize(390, 700)
+    for button in buttons.split(' ') {
+      tab.tap(if button == "trial" { css(".orders li:first-child .order") } else { button })
+    }
+
+    for (width, height) in phones {
+      window = resize(tab, width, height)
+      expect_in_sight(tab, window, panel)
+      expect_header_in(tab, window)
+    }
+  }
+}
