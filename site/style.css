@@ -105,7 +105,7 @@ main {
 }
 
 /* The worksheet goes between the board and the rest, or under the board if that would crowd them. */
-@media (min-width: 960px) {
+@media (min-width: 960px) and (height > 500px) {
   .page.with-orders { max-width: calc(var(--board-width) * 1.64 + 12rem); }
 
   .with-orders main {
@@ -114,13 +114,13 @@ main {
   }
 }
 
-@media (760px < width < 960px) {
+@media (760px < width < 960px) and (height > 500px) {
   .with-orders main { grid-template-rows: auto 1fr; row-gap: 0.6rem; }
   .with-orders .beside { grid-area: 1 / 2 / span 2; align-self: start; }
 }
 
 /* On a small laptop, everything shrinks a little so that the hints stay in the window. */
-@media (min-width: 761px) and (max-height: 760px) {
+@media (min-width: 761px) and (500px < height <= 760px) {
   :root { font-size: 81.25%; --font-size: 1rem; }
 }
 
@@ -129,13 +129,13 @@ main {
 }
 
 /* A phone's window has the whole board, one panel, and the buttons that choose the panel. */
-@media (max-width: 760px) {
+@media (max-width: 760px), (max-height: 500px) {
   .page {
     display: grid;
     grid-template: auto minmax(0, 1fr) / minmax(0, 1fr);
     height: var(--height);
     padding: 0 0.5rem 0.25rem;
-    --height: max(100dvh, 36rem);
+    --height: max(100dvh, 32rem);
   }
 
   main { grid-template: auto minmax(0, 1fr) auto / minmax(0, 1fr); align-items: stretch; gap: 0.25rem; }
@@ -187,4 +187,24 @@ main {
 
   .switcher { display: flex; width: 100%; }
   .switcher button { flex-basis: 0; height: 2.15rem; font-size: 0.9rem; }
+
+  /* Held sideways, it has the header in one row, and the panel beside the board. */
+  @media (orientation: landscape) and (height < 36rem) {
+    .page { max-width: 60rem; --height: max(100dvh, 18rem); }
+    .page > header { grid-template-columns: minmax(0, 1fr) auto auto auto; min-height: 0; }
+    .page > header .segmented { grid-area: auto; margin-right: 0.25rem; padding: 0; }
+    .page > header button { height: 2.25rem; min-height: 0; }
+    .page > header .wide-only { display: none; }
+    header .segmented button { flex-direction: column; gap: 0; padding: 0 0.5rem; line-height: 1.1; }
+    .stepper button { max-width: 2.25rem; }
+    h1 { font-size: min(1.4rem, 3.2vw); }
+
+    main {
+      --board-width: min(54%, (var(--height) - 2.9rem) * var(--board-shape));
+      grid-template: minmax(0, 1fr) auto / var(--board-width) minmax(0, 1fr);
+    }
+
+    .board,
+    .loading { grid-row: span 2; align-self: start; width: 100%; }
+  }
 }

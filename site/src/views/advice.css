@@ -55,7 +55,7 @@ button:hover,
   color: var(--night);
 }
 
-@media (max-width: 760px) {
+@media (max-width: 760px), (max-height: 500px) {
   .advice { gap: 0.3rem; line-height: 1.35; }
   [role="status"] { overflow-y: auto; }
 

@@ -107,14 +107,14 @@ small {
   color: var(--night);
 }
 
-/* Under the board, the worksheet is wide and low. */
-@media (width < 960px) {
+/* Under the board or on a phone, the worksheet is wide and low. */
+@media (width < 960px), (max-height: 500px) {
   .orders { grid-template: auto minmax(0, 1fr) / minmax(0, 1fr) auto; }
   .mark-these { grid-area: 1 / 2; }
   ul { grid-column: span 2; }
 }
 
-@media (max-width: 760px) {
+@media (max-width: 760px), (max-height: 500px) {
   .orders { gap: 0.3rem; }
   .orders-button { display: none; }
   header { line-height: 1.2; }

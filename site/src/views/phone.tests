@@ -73,7 +73,7 @@ test "a trial is as wide with a sign down, and the page says which sign it is" {
 // Dogwood is the longest name, and 2nd the widest avenue.
 test "at any width from 360, the fullest header leaves the pictures where the emptiest does" {
   set_time_limit(240s)
-  windows = List.filled_by(21, at => (360 + 20 * at, 640 + 15 * at))
+  windows = List.filled_by(21, at => (360 + 20 * at, 640 + 15 * at)) + sideways
   fullest = open_street("mist-9990-d2")
   expect fullest.is_visible("Sign down at Dogwood & 2nd")
   expect pictures_in(fullest, windows) == pictures_in(open_street("haze-1"), windows)
@@ -95,8 +95,14 @@ fn expect_in_sight(tab: BrowserTab, window: BoundingBox, panel_name: Str) {
 
   if window.width > window.height { expect tab.bounding_box(css(".board")).width >= 280.0 }
   edge = tab.bounding_box(css(panel))
-  inside = "{panel} :is(button, canvas, div, h2, p, ul):not(.orders ul *, .advice [role=status] *)"
+  inside =
+    "{panel} :is(button, div, h2, p, ul):not(.picture, .orders ul *, .advice [role=status] *)"
   expect tab.bounding_boxes(css(inside)).filter(it => it.height > 0.0 and not holds(edge, it)) == []
+  if panel_name == "Street view" {
+    picture = tab.bounding_box(css(".picture"))
+    sky = if window.width < window.height { 0.16 * picture.height } else { 0.0 }  // It's cropped.
+    expect holds(edge, BoundingBox { ..picture, y: picture.y + sky, height: picture.height - sky })
+  }
 }
 
 test "a sideways phone keeps the board in sight through a mark, a trial, a turn, a hint and a sign" {

@@ -1,4 +1,4 @@
-// A phone has room for one panel under the board, and these buttons choose it.
+// A phone has room for one panel with the board, and these buttons choose it.
 import ../session { Panel }
 import ./orders
 
