@@ -70,12 +70,11 @@ class Tab:
 
     def click(self, label):
         time.sleep(0.6)  # Any sooner, and the page could drop it as half of a double click.
-        x, y = self.run(f"""{{
-          const box = [...document.querySelectorAll("button")]
-            .find(it => it.checkVisibility() && (it.ariaLabel ?? it.textContent) == {json.dumps(label)})
-            .getBoundingClientRect();
-          [box.x + box.width / 2, box.y + box.height / 2]
-        }}""")
+        box = self.run(f"""[...document.querySelectorAll("button")]
+          .find(it => it.checkVisibility() && (it.ariaLabel ?? it.textContent) == {json.dumps(label)})
+          ?.getBoundingClientRect().toJSON()""")
+        assert box, f"there's no button {label!r} in {self.run('document.body.innerText')!r}"
+        x, y = box["x"] + box["width"] / 2, box["y"] + box["height"] / 2
         for kind in ["mousePressed", "mouseReleased"]:
             self.send("Input.dispatchMouseEvent", type=kind, x=x, y=y, button="left", clickCount=1)
         self.settle()

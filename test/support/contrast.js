@@ -59,6 +59,18 @@
         }));
   };
 
+  // Each button that's on, with the ratio of its own color to the page's.
+  window.pressedContrasts = async png => {
+    const pixelsIn = await decode(png);
+    const [page] = pixelsIn(new DOMRect(0, 0, 1, 1));
+    return [...document.querySelectorAll("[aria-pressed=true]:enabled")]
+      .filter(button => button.checkVisibility() && isInFront(button, button.getBoundingClientRect()))
+      .map(button => {
+        const pixels = pixelsIn(button.getBoundingClientRect()).sort((one, other) => one - other);
+        return [button.textContent, ratio(page, pixels[pixels.length >> 1])];
+      });
+  };
+
   // How thick an outline the pixels would make that plainly differ between two screenshots of a spot.
   window.outlineWidth = async (png, otherPng, label) => {
     const box = document.querySelector(`[aria-label="${label}"]`).getBoundingClientRect();
