@@ -28,6 +28,7 @@ header {
   gap: 0.4rem;
 }
 
+/* Beside a sign's button, the tools need their gaps for their names. */
 .keypad:has(> :global(.sign-button)) .tools { gap: 0; }
 
 button { touch-action: manipulation; }

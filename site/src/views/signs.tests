@@ -1,6 +1,7 @@
 import test_tabs { BrowserTab, css, wait }
 import ../player {
-  described, mark, open_game, open_orders, press_all, selected, solve_second, turn_to, wait_for_board,
+  described, mark, open_game, open_orders, press_all, selected, solve_second, turn_to,
+  wait_for_board,
 }
 import ../rules/grid
 import ../rules/outlook { End }

@@ -5,7 +5,7 @@ import ../rules/samples { first_answer }
 
 with test_tabs
 
-fn open_on_phone(address: Str) -> BrowserTab {
+fn open_narrow(address: Str) -> BrowserTab {
   tab = open_game(address: address)
   tab.resize(390, 700)
   tab
@@ -29,7 +29,7 @@ fn expect_in_sight(tab: BrowserTab, name: Str) {
 
 test "on a phone, the board stays in sight through a trial, Mark these and a hint" {
   set_time_limit(120s)
-  tab = open_on_phone("/?puzzle=soup-3")
+  tab = open_narrow("/?puzzle=soup-3")
   turn_to(tab, "Fir")
   tab.tap("Orders")
   expect tab.count(css(".orders li")) == 12
@@ -56,7 +56,7 @@ test "on a phone, the board stays in sight through a trial, Mark these and a hin
 
 test "each panel has its button, and Orders closes the worksheet only when it's in sight" {
   set_time_limit(120s)
-  tab = open_on_phone("/")
+  tab = open_narrow("/")
   expect_in_sight(tab, "Marks")
   for (button, panel) in [
     ("Orders", "Worksheet"),
@@ -71,7 +71,7 @@ test "each panel has its button, and Orders closes the worksheet only when it's 
 }
 
 test "Escape goes back from a trial to its order, and H brings the hint into sight" {
-  tab = open_on_phone("/")
+  tab = open_narrow("/")
   for key in ["down", "o", "tab", "enter", "escape"] { tab.press(key) }
   expect tab.is_focused("Try 4 2 3 1") and tab.attribute("Try 4 2 3 1", "aria-pressed") == "false"
   tab.press("h")
@@ -94,7 +94,7 @@ test "a win comes into sight, and the next puzzle starts at the keypad" {
 
 test "on a phone, the board stays in sight as a sign comes down and goes back" {
   set_time_limit(120s)
-  tab = open_on_phone("/?puzzle=mist-13")
+  tab = open_narrow("/?puzzle=mist-13")
   tab.tap("Alder & 2nd")
   expect_in_sight(tab, "Marks")
   always(() => tab.is_visible(css(".board")), () => tab.tap("Take it down"))
