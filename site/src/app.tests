@@ -111,6 +111,21 @@ test "a mark that's made twice is one step, and a restart can be undone" {
   expect described(tab, "Alder & 1st") == "height 2"
 }
 
+test "Delete erases, Ctrl+Shift+Z redoes, and a number with Alt marks nothing" {
+  tab = open_game()
+  for (key, words) in [
+    ("4", "height 4"),
+    ("delete", "unmarked"),
+    ("ctrl+z", "height 4"),
+    ("ctrl+shift+z", "unmarked"),
+    ("ctrl+z", "height 4"),
+    ("alt+2", "height 4"),
+  ] {
+    tab.press(key)
+    expect described(tab, "Alder & 1st") == words
+  }
+}
+
 test "a repeat is pointed out at once, and a count is judged once its fog is marked too" {
   tab = open_game()
   mark(tab, "Birch & 1st", 3)

@@ -140,6 +140,18 @@ test "the game can be played though its storage is damaged or full" {
   expect described(tab, "Alder & 1st") == "height 1" and described(tab, "Alder & 2nd") == "height 4"
 }
 
+test "damaged storage is set aside, and new marks are saved in its place" {
+  tab = open_blank_tab()
+  tab.store(:local, "progress", `{"marks":`)
+  tab.visit("/?puzzle=haze-1")
+  wait_for_board(tab)
+  mark(tab, "Alder & 1st", 1)
+  tab.reload()
+  wait_for_board(tab)
+  expect described(tab, "Alder & 1st") == "height 1"
+  expect tab.stored(:local, "progress.unread") == `{"marks":`
+}
+
 // Each step is taken in the saved game, so that has to go on working when nothing reaches storage.
 test "marks and their history last for the visit, though nothing can ever be saved" {
   tab = open_blank_tab()

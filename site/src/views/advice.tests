@@ -68,3 +68,17 @@ test "a puzzle is solved when the last depth is right, and counts once" {
   tab.click("Play Haze No. 2")
   expect tab.address() == "/?puzzle=haze-2"
 }
+
+test "the last puzzle has no next one to play, and its fog has no grips while it's solved" {
+  set_time_limit(120s)
+  tab = open_game(address: "/?puzzle=haze-9999")
+  expect tab.is_disabled("Next puzzle")
+  while not tab.is_visible("Good morning!") {
+    tab.press("h")
+    tab.click("Mark it")
+  }
+
+  expect tab.count(css(".advice button")) == 0 and tab.count(css(".grip")) == 0
+  tab.click("Undo")
+  expect tab.count(css(".advice button")) == 1 and tab.count(css(".grip")) > 0
+}

@@ -203,6 +203,22 @@ test "its level and a later visit reopen it, and Previous leads to an ordinary p
   expect tab.address() == "/?puzzle=mist-12"
 }
 
+test "its own level's button does nothing, and the selection lasts until the city changes" {
+  set_time_limit(120s)
+  tab = open_game(address: "/?puzzle=haze-1")
+  take_down(tab, "Dogwood & 1st")
+  mark(tab, "Cedar & 3rd", 1)
+  tab.click("Haze 4×4")
+  expect tab.address() == "/?puzzle=haze-1-d1" and selected(tab) == "Cedar & 3rd"
+  expect tab.is_enabled("Undo")
+  tab.back()
+  expect tab.address() == "/?puzzle=haze-1" and selected(tab) == "Cedar & 3rd"
+  expect described(tab, "Cedar & 3rd") == "unmarked"
+  tab.click("Next puzzle")
+  wait_for_board(tab)
+  expect tab.address() == "/?puzzle=haze-2" and selected(tab) == "Alder & 2nd"
+}
+
 test "an address with no sign to spare opens the ordinary puzzle, and Back passes over it" {
   set_time_limit(120s)
   (code, ending, heights) = each(

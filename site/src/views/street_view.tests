@@ -163,6 +163,27 @@ test "a drag that's interrupted leaves no mark" {
   expect described(tab, "Fog on Cedar") == "depth 1"
 }
 
+// Puts a finger on the grip of an avenue's bank, drags it up, and keeps holding it.
+fn drag_up(tab: BrowserTab, row: Int, storeys: F64, finger: Int) {
+  picture = tab.bounding_box(css(".picture"))
+  grip = tab.bounding_boxes(css(".grip"))[row]
+  (x, y) = (grip.x - picture.x + 8.0, grip.y - picture.y + 8.0)
+  tab.finger_down(css(".picture"), x, y, finger: finger)
+  tab.finger_move(css(".picture"), x, y - storeys * 49.0 * picture.height / 300.0, finger: finger)
+}
+
+// A page test can't drag with the right mouse button, so test/right_button.py does that.
+test "a second finger takes the drag over, and the first one's bank stays unmarked" {
+  tab = open_game()
+  turn_to(tab, "1st")
+  drag_up(tab, 0, 1.0, 1)
+  expect described(tab, "Fog on Alder") == "depth 1"
+  drag_up(tab, 2, 2.0, 2)
+  for finger in each([1, 2], [2, 1]) { tab.finger_up(finger: finger) }
+  expect described(tab, "Fog on Cedar") == "depth 2"
+    and described(tab, "Fog on Alder") == "unmarked"
+}
+
 // Each building takes the middle three fifths of its lot, and is 62 wide when seen head on.
 test "no grip is in front of a building, on a laptop or a phone" {
   set_time_limit(120s)

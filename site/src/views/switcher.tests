@@ -1,5 +1,5 @@
 import test_tabs { BrowserTab, css, wait }
-import ../player { described, open_game, open_marked, turn_to, wait_for_board }
+import ../player { described, open_game, open_marked, open_on_phone, turn_to, wait_for_board }
 import ../rules/levels { PuzzleId }
 import ../rules/samples { first_answer }
 
@@ -108,4 +108,46 @@ test "on a phone, the board stays in sight as a sign comes down and goes back" {
   always(() => tab.is_visible(css(".board")), () => tab.tap("Put the sign back"))
   expect tab.address() == "/?puzzle=mist-13" and described(tab, "Alder & 2nd") == "sign 1"
   expect_in_sight(tab, "Marks")
+}
+
+fn is_keypad_beside_board(tab: BrowserTab) -> Bool {
+  (board, keypad) = (tab.bounding_box(css(".board")), tab.bounding_box(css(".keypad")))
+  is_beside = board.x + board.width <= keypad.x
+  expect is_beside != (board.y + board.height <= keypad.y)
+  is_beside
+}
+
+test "a window is a phone's up to 760 wide or 500 high, and a wide one is sideways below 576" {
+  tab = open_game()
+  for (width, height, is_phone, is_beside) in [
+    (760, 900, true, false),
+    (1280, 500, true, true),
+    (761, 900, false, true),
+    (1280, 501, false, true),
+    (700, 575, true, true),
+    (700, 576, true, false),
+  ] {
+    tab.resize(width, height)
+    expect tab.texts(css(".switcher button")).join(" ")
+      == if is_phone { "Keypad Street Orders Hints" } else { "" }
+    expect tab.is_visible(css(".street")) == not is_phone
+    expect is_keypad_beside_board(tab) == is_beside
+  }
+}
+
+test "the next puzzle keeps the street view in front and Pencil on, but not the hints" {
+  set_time_limit(120s)
+  tab = open_on_phone("/?puzzle=haze-1", 390, 700)
+  tab.tap("Pencil")
+  for (button, in_front, panel) in [
+    ("Street", "Street", ".street"), ("Hints", "Keypad", ".keypad"),
+  ] {
+    tab.tap(button)
+    tab.tap("Next puzzle")
+    wait_for_board(tab)
+    expect tab.texts(css(".switcher [aria-pressed=true]")) == [in_front]
+    expect tab.is_visible(css(panel))
+  }
+
+  expect tab.address() == "/?puzzle=haze-3" and tab.attribute("Pencil", "aria-pressed") == "true"
 }
