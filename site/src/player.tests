@@ -1,28 +1,28 @@
 // What the page's tests do again and again. The first puzzle is drawn out in rules/samples.tests.
 import json
-import test_tabs { BrowserTab, becomes_true, css, open_blank_tab, open_tab, wait }
+import test_tabs { BrowserTab, becomes_true, css, open_blank_tab, wait }
 import ./rules/game { Game, Mark }
 import ./rules/grid { Spot }
 import ./rules/levels { PuzzleId }
 import ./rules/progress { Progress, Step }
 
-// Opens a puzzle, and selects its north-west corner, facing along Alder Boulevard.
-pub fn open_game(address: Str = "/", browser: Str = "tab") -> BrowserTab {
-  tab = open_tab(address, browser: browser)
-  tab.set_frame_rate(5)
-  wait_for_board(tab)
-  if selected(tab) != "Alder & 1st" { tab.click("Alder & 1st") }
-  tab
-}
+// Buttons are larger for a finger than they are for a mouse.
+pub type Hand = mouse | finger
+pub data Device { width: Int, height: Int, hand: Hand }
 
-// Opens a puzzle on a touch screen, where buttons are larger than they are for a mouse.
-pub fn open_on_phone(address: Str, width: Int, height: Int) -> BrowserTab {
-  tab = open_blank_tab()
-  tab.add_touch_screen()
-  tab.resize(width, height)
+pub const laptop = Device { width: 1280, height: 800, hand: :mouse }
+pub const phone = Device { width: 390, height: 700, hand: :finger }
+pub const narrow_window = Device { ..phone, hand: :mouse }
+
+// Opens a puzzle, and selects its north-west corner, facing along Alder Boulevard.
+pub fn open_game(address: Str = "/", browser: Str = "tab", device: Device = laptop) -> BrowserTab {
+  tab = open_blank_tab(browser: browser)
+  if device.hand == :finger { tab.add_touch_screen() }
+  tab.resize(device.width, device.height)
   tab.visit(address)
   tab.set_frame_rate(5)
   wait_for_board(tab)
+  if selected(tab) != "Alder & 1st" { tab.click("Alder & 1st") }
   tab
 }
 

@@ -1,19 +1,13 @@
 // A sign's button goes once it's been pressed, so a second press lands on whatever is there next.
 import test_tabs { BoundingBox, BrowserTab, css, wait }
 import ../player {
-  described, mark, open_game, open_on_phone, solve_second, turn_to, wait_for_board,
+  Hand, described, laptop, mark, open_game, phone, solve_second, turn_to, wait_for_board,
 }
 
 with test_tabs
 
-type Hand = mouse | finger
-
 // How far along the button it's pressed, and how long the second press comes after the first.
 const ways = [(0.5, 700ms), (0.06, 150ms), (0.94, 150ms), (0.06, 3s), (0.94, 3s)]
-
-fn open_for(hand: Hand, address: Str) -> BrowserTab {
-  if hand == :mouse { open_game(address: address) } else { open_on_phone(address, 390, 700) }
-}
 
 // Presses whatever is at a point of the window.
 fn press_at(tab: BrowserTab, hand: Hand, x: F64, y: F64) {
@@ -43,8 +37,8 @@ fn load(tab: BrowserTab, code: Str) {
 
 test "two presses on Put the sign back leave the ordinary puzzle's mark and crossing" {
   set_time_limit(240s)
-  hand = each(Hand.mouse, Hand.finger)
-  tab = open_for(hand, "/?puzzle=haze-1")
+  device = each(laptop, phone)
+  tab = open_game(address: "/?puzzle=haze-1", device: device)
   mark(tab, "Alder & 1st", 1)
   turn_to(tab, "Dogwood")
   tab.press("o")
@@ -53,7 +47,7 @@ test "two presses on Put the sign back leave the ordinary puzzle's mark and cros
   for (along, gap) in ways {
     tab.click("Dogwood & 1st")
     tab.click("Take it down")
-    press_twice(tab, hand, "Put the sign back", along, gap)
+    press_twice(tab, device.hand, "Put the sign back", along, gap)
     load(tab, "haze-1")
     expect described(tab, "Alder & 1st") == "height 1"
     turn_to(tab, "Dogwood")
@@ -65,12 +59,12 @@ test "two presses on Put the sign back leave the ordinary puzzle's mark and cros
 
 test "two presses on Take it down leave the harder puzzle's mark, and Restart still doesn't ask" {
   set_time_limit(240s)
-  hand = each(Hand.mouse, Hand.finger)
-  tab = open_for(hand, "/?puzzle=haze-1-d1")
+  device = each(laptop, phone)
+  tab = open_game(address: "/?puzzle=haze-1-d1", device: device)
   mark(tab, "Dogwood & 1st", 3)
   for (along, gap) in ways {
     tab.click("Put the sign back")
-    press_twice(tab, hand, "Take it down", along, gap)
+    press_twice(tab, device.hand, "Take it down", along, gap)
     load(tab, "haze-1-d1")
     expect described(tab, "Dogwood & 1st") == "height 3"
     expect tab.count(css(".board [aria-description=unmarked]")) == 18
@@ -117,11 +111,11 @@ type Setting = plain | hint | trial | solved
 test "in any window, no other control takes the place of a sign's button" {
   set_time_limit(240s)
   setting = each(Setting.plain, Setting.hint, Setting.trial, Setting.solved)
-  hand = each(Hand.mouse, Hand.finger)
-  tab = open_for(hand, "/?puzzle=haze-2")
+  device = each(laptop, phone)
+  tab = open_game(address: "/?puzzle=haze-2", device: device)
   if setting == :solved { solve_second(tab) }
 
-  windows = match hand {
+  windows = match device.hand {
     :mouse => [(1280, 800), (1600, 950), (1024, 520), (800, 600)]
     :finger => [(390, 700), (360, 640), (768, 1024), (844, 390)]
   }
@@ -139,7 +133,7 @@ test "in any window, no other control takes the place of a sign's button" {
       }
 
       if tab.is_visible("Keypad") { tab.click("Keypad") }
-      expect_place_kept(tab, hand, label)
+      expect_place_kept(tab, device.hand, label)
     }
   }
 }

@@ -1,45 +1,26 @@
 import test_tabs { BrowserTab, css, wait }
-import ../player { described, open_game, open_marked, open_on_phone, turn_to, wait_for_board }
+import ../in_sight { expect_in_sight }
+import ../player {
+  described, narrow_window, open_game, open_marked, phone, turn_to, wait_for_board,
+}
 import ../rules/levels { PuzzleId }
 import ../rules/samples { first_answer }
 
 with test_tabs
 
-fn open_narrow(address: Str) -> BrowserTab {
-  tab = open_game(address: address)
-  tab.resize(390, 700)
-  tab
-}
-
-// The page hasn't been scrolled, and shows the whole board, and under it all that's in this panel.
-fn expect_in_sight(tab: BrowserTab, name: Str) {
-  selector = ".panel[aria-label='{name}']"
-  expect tab.is_visible(css(selector))
-  (board, panel) = (tab.bounding_box(css(".board")), tab.bounding_box(css(selector)))
-  switcher = tab.bounding_box(css(".switcher"))
-  expect tab.bounding_box(css(".page")).y == 0.0 and not tab.overflows_horizontally(css("html"))
-  expect board.width > 360.0 and board.y + board.height <= panel.y
-  expect panel.y + panel.height <= switcher.y and switcher.y + switcher.height <= 700.0
-  for part in tab.bounding_boxes(css("{selector} :is(button, canvas, h2, li, p)"))
-      .filter(it => it.width > 0.0) {
-    expect panel.y <= part.y and part.y + part.height <= panel.y + panel.height
-    expect panel.x <= part.x and part.x + part.width <= panel.x + panel.width
-  }
-}
-
 test "on a phone, the board stays in sight through a trial, Mark these and a hint" {
   set_time_limit(120s)
-  tab = open_narrow("/?puzzle=soup-3")
+  tab = open_game(address: "/?puzzle=soup-3", device: narrow_window)
   turn_to(tab, "Fir")
   tab.tap("Orders")
   expect tab.count(css(".orders li")) == 12
-  expect_in_sight(tab, "Worksheet")
+  expect_in_sight(tab, narrow_window, "Worksheet")
   tab.tap("Try 4 6 3 2 1 5")
-  expect_in_sight(tab, "Street view")
+  expect_in_sight(tab, narrow_window, "Street view")
   expect tab.is_visible("A trial of 4 6 3 2 1 5, at depth 0.")
     and tab.is_focused("Back to the list")
   tab.tap("Back to the list")
-  expect_in_sight(tab, "Worksheet")
+  expect_in_sight(tab, narrow_window, "Worksheet")
   expect tab.is_focused("Try 4 6 3 2 1 5")
 
   // Mark these is where that button was, so a tap at once would be ignored as a double one.
@@ -48,7 +29,7 @@ test "on a phone, the board stays in sight through a trial, Mark these and a hin
   expect described(tab, "Fir & 1st") == "maybe 2 or 4"
   for button in ["Hints", "Hint"] {
     tab.tap(button)
-    expect_in_sight(tab, "Advice")
+    expect_in_sight(tab, narrow_window, "Advice")
   }
 
   expect tab.is_visible(css(".hint"))
@@ -56,8 +37,8 @@ test "on a phone, the board stays in sight through a trial, Mark these and a hin
 
 test "each panel has its button, and Orders closes the worksheet only when it's in sight" {
   set_time_limit(120s)
-  tab = open_narrow("/")
-  expect_in_sight(tab, "Marks")
+  tab = open_game(device: narrow_window)
+  expect_in_sight(tab, narrow_window, "Marks")
   for (button, panel) in [
     ("Orders", "Worksheet"),
     ("Street", "Street view"),
@@ -66,16 +47,16 @@ test "each panel has its button, and Orders closes the worksheet only when it's 
     ("Orders", "Marks"),
   ] {
     tab.tap(button)
-    expect_in_sight(tab, panel)
+    expect_in_sight(tab, narrow_window, panel)
   }
 }
 
 test "Escape goes back from a trial to its order, and H brings the hint into sight" {
-  tab = open_narrow("/")
+  tab = open_game(device: narrow_window)
   for key in ["down", "o", "tab", "enter", "escape"] { tab.press(key) }
   expect tab.is_focused("Try 4 2 3 1") and tab.attribute("Try 4 2 3 1", "aria-pressed") == "false"
   tab.press("h")
-  expect_in_sight(tab, "Advice")
+  expect_in_sight(tab, narrow_window, "Advice")
 }
 
 test "a win comes into sight, and the next puzzle starts at the keypad" {
@@ -84,30 +65,30 @@ test "a win comes into sight, and the next puzzle starts at the keypad" {
     if spot == :fog(3) { :blank } else { :firm(first_answer().at(spot)) }
   })
 
-  tab.resize(390, 700)
+  tab.resize(narrow_window.width, narrow_window.height)
   tab.tap("2")
-  expect_in_sight(tab, "Advice")
+  expect_in_sight(tab, narrow_window, "Advice")
   tab.tap("Play Haze No. 2")
   wait_for_board(tab)
-  expect_in_sight(tab, "Marks")
+  expect_in_sight(tab, narrow_window, "Marks")
 }
 
 test "on a phone, the board stays in sight as a sign comes down and goes back" {
   set_time_limit(120s)
-  tab = open_narrow("/?puzzle=mist-13")
+  tab = open_game(address: "/?puzzle=mist-13", device: narrow_window)
   tab.tap("Alder & 2nd")
-  expect_in_sight(tab, "Marks")
+  expect_in_sight(tab, narrow_window, "Marks")
   always(() => tab.is_visible(css(".board")), () => tab.tap("Take it down"))
   expect tab.address() == "/?puzzle=mist-13-a2"
   for (button, panel) in [("Orders", "Worksheet"), ("Hints", "Advice"), ("Keypad", "Marks")] {
     tab.tap(button)
-    expect_in_sight(tab, panel)
+    expect_in_sight(tab, narrow_window, panel)
     expect tab.is_visible("Sign down at Alder & 2nd")
   }
 
   always(() => tab.is_visible(css(".board")), () => tab.tap("Put the sign back"))
   expect tab.address() == "/?puzzle=mist-13" and described(tab, "Alder & 2nd") == "sign 1"
-  expect_in_sight(tab, "Marks")
+  expect_in_sight(tab, narrow_window, "Marks")
 }
 
 fn is_keypad_beside_board(tab: BrowserTab) -> Bool {
@@ -137,7 +118,7 @@ test "a window is a phone's up to 760 wide or 500 high, and a wide one is sidewa
 
 test "the next puzzle keeps the street view in front and Pencil on, but not the hints" {
   set_time_limit(120s)
-  tab = open_on_phone("/?puzzle=haze-1", 390, 700)
+  tab = open_game(device: phone)
   tab.tap("Pencil")
   for (button, in_front, panel) in [
     ("Street", "Street", ".street"), ("Hints", "Keypad", ".keypad"),
