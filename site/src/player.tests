@@ -5,6 +5,7 @@ import ./rules/game { Game, Mark }
 import ./rules/grid { Spot }
 import ./rules/levels { PuzzleId }
 import ./rules/progress { Progress, Step }
+import ./rules/samples { first_answer }
 
 // Buttons are larger for a finger than they are for a mouse.
 pub type Hand = mouse | finger
@@ -42,12 +43,28 @@ pub fn open_marked(id: PuzzleId, mark_at: fn(Spot) -> Mark) -> (BrowserTab, Game
   (tab, game)
 }
 
+// Opens haze-1 with the right mark on every spot but these.
+pub fn open_solved_but(blanks: [Spot]) -> BrowserTab {
+  answer = first_answer()
+  (tab, _) = open_marked(PuzzleId { level: :haze, number: 1 }, spot => {
+    if blanks.has(spot) { :blank } else { :firm(answer.at(spot)) }
+  })
+
+  tab
+}
+
 // Opens a puzzle's worksheet on a street, such as "Dogwood" or "3rd".
 pub fn open_orders(street: Str, address: Str = "/") -> BrowserTab {
   tab = open_game(address: address)
   tab.press("o")
   turn_to(tab, street)
   tab
+}
+
+// Loads a puzzle afresh, by a code such as "haze-1".
+pub fn visit(tab: BrowserTab, code: Str) {
+  tab.visit("/?puzzle={code}")
+  wait_for_board(tab)
 }
 
 pub fn turn_to(tab: BrowserTab, street: Str) {
@@ -67,6 +84,9 @@ pub fn described(tab: BrowserTab, target: Str) -> Text {
 }
 
 pub fn selected(tab: BrowserTab) -> Text { tab.name_of(css(".board [aria-current=true]")) }
+
+// The worksheet's headline, such as "4 orders fit Dogwood".
+pub fn how_many(tab: BrowserTab) -> Text { tab.texts(css(".orders h2")).join("") }
 
 pub fn mark(tab: BrowserTab, spot: Str, value: Int) {
   if selected(tab) != spot { tab.click(spot) }

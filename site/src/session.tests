@@ -1,6 +1,6 @@
 import json
 import test_tabs { BrowserTab, css, open_blank_tab, wait }
-import ./player { described, mark, open_game, press_all, selected, wait_for_board }
+import ./player { described, mark, open_game, press_all, selected, visit, wait_for_board }
 import ./rules/samples { first_game }
 
 with test_tabs
@@ -143,8 +143,7 @@ test "the game can be played though its storage is damaged or full" {
 test "damaged storage is set aside, and new marks are saved in its place" {
   tab = open_blank_tab()
   tab.store(:local, "progress", `{"marks":`)
-  tab.visit("/?puzzle=haze-1")
-  wait_for_board(tab)
+  visit(tab, "haze-1")
   mark(tab, "Alder & 1st", 1)
   tab.reload()
   wait_for_board(tab)

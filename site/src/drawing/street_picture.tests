@@ -1,6 +1,6 @@
 // Reads the street view back, and compares it with views that were worked out by hand.
 import test_tabs { wait }
-import ../player { open_marked }
+import ../player { open_marked, open_solved_but }
 import ../reader { Line, Picture }
 import ../rules/levels { Level, PuzzleId }
 
@@ -122,9 +122,7 @@ test "each end's window has the roofs that count, one above another, in the near
 
 test "the sun comes up when the puzzle is won, and goes when it no longer is" {
   set_time_limit(240s)
-  id = PuzzleId { level: :haze, number: 1 }
-  answer = id.puzzle().answer
-  (tab, _) = open_marked(id, spot => if spot == :fog(0) { :blank } else { :firm(answer.at(spot)) })
+  tab = open_solved_but([:fog(0)])
   tab.set_reduced_motion(each(false, true))
   tab.click("Fog on Alder")
   picture = Picture(tab, ".street canvas", 520.0)

@@ -1,7 +1,5 @@
 import test_tabs { BrowserTab, css, wait }
-import ../player { color_name, open_game, open_marked, press_all, selected, turn_to }
-import ../rules/levels { PuzzleId }
-import ../rules/samples { first_answer }
+import ../player { color_name, open_game, open_solved_but, press_all, selected, turn_to }
 
 with test_tabs
 
@@ -75,8 +73,7 @@ test "the avenues' counts are drawn alike just where they're the same number" {
 
 test "on a solved board, the selected avenue is lit from end to end" {
   set_time_limit(120s)
-  (tab, _) =
-    open_marked(PuzzleId { level: :haze, number: 1 }, spot => :firm(first_answer().at(spot)))
+  tab = open_solved_but([])
   scale = tab.bounding_box(css(".board")).width / 740.0
   [unlit, lit] = ["1st", "3rd"].map(avenue => {
     turn_to(tab, avenue)

@@ -1,7 +1,7 @@
 import test_tabs { BrowserTab, css, wait }
-import ../player { described, mark, open_marked, open_orders, press_all, turn_to, wait_for_board }
-import ../rules/levels { PuzzleId }
-import ../rules/samples { first_answer }
+import ../player {
+  described, mark, open_orders, open_solved_but, press_all, turn_to, wait_for_board,
+}
 
 with test_tabs
 
@@ -71,10 +71,7 @@ test "a hint shows the street whose right order is crossed out, and restores onl
 
 test "a crossing doesn't stop a win, and a solved puzzle takes none" {
   set_time_limit(120s)
-  (tab, _) = open_marked(PuzzleId { level: :haze, number: 1 }, spot => {
-    if spot == :fog(3) { :blank } else { :firm(first_answer().at(spot)) }
-  })
-
+  tab = open_solved_but([:fog(3)])
   tab.press("o")
   tab.click("Cross out 3 1 4 2")
   mark(tab, "Fog on Dogwood", 2)

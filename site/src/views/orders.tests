@@ -1,9 +1,7 @@
 import test_tabs { BrowserTab, css }
-import ../player { mark, open_game, open_orders, turn_to, wait_for_board }
+import ../player { how_many, mark, open_game, open_orders, turn_to, wait_for_board }
 
 with test_tabs
-
-fn how_many(tab: BrowserTab) -> Text { tab.texts(css(".orders h2")).join("") }
 
 fn listed(tab: BrowserTab) -> List<Text> { tab.texts(css(".orders li")) }
 

@@ -1,8 +1,6 @@
 // A sign's button goes once it's been pressed, so a second press lands on whatever is there next.
 import test_tabs { BoundingBox, BrowserTab, css, wait }
-import ../player {
-  Hand, described, laptop, mark, open_game, phone, solve_second, turn_to, wait_for_board,
-}
+import ../player { Hand, described, laptop, mark, open_game, phone, solve_second, turn_to, visit }
 
 with test_tabs
 
@@ -30,11 +28,6 @@ fn press_twice(tab: BrowserTab, hand: Hand, label: Str, along: F64, gap: Duratio
   }
 }
 
-fn load(tab: BrowserTab, code: Str) {
-  tab.visit("/?puzzle={code}")
-  wait_for_board(tab)
-}
-
 test "two presses on Put the sign back leave the ordinary puzzle's mark and crossing" {
   set_time_limit(240s)
   device = each(laptop, phone)
@@ -48,7 +41,7 @@ test "two presses on Put the sign back leave the ordinary puzzle's mark and cros
     tab.click("Dogwood & 1st")
     tab.click("Take it down")
     press_twice(tab, device.hand, "Put the sign back", along, gap)
-    load(tab, "haze-1")
+    visit(tab, "haze-1")
     expect described(tab, "Alder & 1st") == "height 1"
     turn_to(tab, "Dogwood")
     tab.press("o")
@@ -65,7 +58,7 @@ test "two presses on Take it down leave the harder puzzle's mark, and Restart st
   for (along, gap) in ways {
     tab.click("Put the sign back")
     press_twice(tab, device.hand, "Take it down", along, gap)
-    load(tab, "haze-1-d1")
+    visit(tab, "haze-1-d1")
     expect described(tab, "Dogwood & 1st") == "height 3"
     expect tab.count(css(".board [aria-description=unmarked]")) == 18
   }

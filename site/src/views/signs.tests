@@ -1,7 +1,7 @@
 import test_tabs { BrowserTab, css, wait }
 import ../player {
-  described, mark, open_game, open_orders, press_all, selected, solve_second, turn_to,
-  wait_for_board,
+  described, how_many, mark, open_game, open_orders, press_all, selected, solve_second, turn_to,
+  visit, wait_for_board,
 }
 import ../rules/grid
 import ../rules/outlook { End }
@@ -9,13 +9,6 @@ import ../rules/outlook { End }
 with test_tabs
 
 fn notice(tab: BrowserTab) -> Text { tab.texts(css(".sign-notice")).join("") }
-
-fn how_many(tab: BrowserTab) -> Text { tab.texts(css(".orders h2")).join("") }
-
-fn visit(tab: BrowserTab, code: Str) {
-  tab.visit("/?puzzle={code}")
-  wait_for_board(tab)
-}
 
 fn take_down(tab: BrowserTab, lot: Str) {
   if selected(tab) != lot { tab.click(lot) }

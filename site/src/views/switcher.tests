@@ -1,10 +1,8 @@
 import test_tabs { BrowserTab, css, wait }
 import ../in_sight { expect_in_sight }
 import ../player {
-  described, narrow_window, open_game, open_marked, phone, turn_to, wait_for_board,
+  described, narrow_window, open_game, open_solved_but, phone, turn_to, wait_for_board,
 }
-import ../rules/levels { PuzzleId }
-import ../rules/samples { first_answer }
 
 with test_tabs
 
@@ -61,10 +59,7 @@ test "Escape goes back from a trial to its order, and H brings the hint into sig
 
 test "a win comes into sight, and the next puzzle starts at the keypad" {
   set_time_limit(120s)
-  (tab, _) = open_marked(PuzzleId { level: :haze, number: 1 }, spot => {
-    if spot == :fog(3) { :blank } else { :firm(first_answer().at(spot)) }
-  })
-
+  tab = open_solved_but([:fog(3)])
   tab.resize(narrow_window.width, narrow_window.height)
   tab.tap("2")
   expect_in_sight(tab, narrow_window, "Advice")

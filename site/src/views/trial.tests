@@ -1,10 +1,10 @@
 import test_tabs { BrowserTab, css, wait }
 import ../player {
-  described, open_game, open_marked, open_orders, press_all, turn_to, wait_for_board,
+  described, open_game, open_marked, open_orders, open_solved_but, press_all, turn_to,
+  wait_for_board,
 }
 import ../reader { Line, Picture }
 import ../rules/levels { PuzzleId }
-import ../rules/samples { first_answer }
 
 with test_tabs
 
@@ -94,10 +94,7 @@ test "a trial drops fog that's being dragged" {
 
 test "a trial that would finish the city brings neither a win nor the sun" {
   set_time_limit(240s)
-  (tab, _) = open_marked(PuzzleId { level: :haze, number: 1 }, spot => {
-    if spot.row() == 1 { :blank } else { :firm(first_answer().at(spot)) }
-  })
-
+  tab = open_solved_but([:roof(1, 0), :roof(1, 2), :roof(1, 3), :fog(1)])
   tab.press("o")
   tab.click("Try 4 2 3 1")
   expect drawn_street(tab) == ("4 2 3 1", [0, 0, 0, 0])
