@@ -1,6 +1,5 @@
-import random
 import test_tabs { css }
-import ./player { described, hold, mark, open_game, press_all, selected }
+import ./player { described, hold, mark, open_game, selected }
 
 with test_tabs
 
@@ -45,30 +44,6 @@ test "the keys move and mark, but leave signs alone, and ignore what's out of ra
   expect tab.is_disabled("4") and tab.is_disabled("Undo")
   for key in ["right", "right", "right", "3", "4"] { tab.press(key) }
   expect described(tab, "Fog on Birch") == "depth 3"
-}
-
-test "after a turn from a fog gauge, a number marks the lot that has the focus" {
-  tab = open_game()
-  press_all(tab, "right right right right t 2")
-  expect described(tab, css(".board :focus")) == "height 2"
-}
-
-test "whatever keys are pressed on the board, the focus is on the selected spot" {
-  set_time_limit(120s)
-  keys = "up down left right right t h enter p 1 3 backspace ctrl+z ctrl+y".split(' ').list()
-  var rng = random.new(each(1, 2))
-  tab = open_game()
-  tab.click("Fog on Birch")
-  for _ in 0..50 {
-    tab.press(keys[rng.below(keys.size)])
-    expect tab.is_focused(selected(tab))
-  }
-}
-
-test "a hint leaves the focus alone if it isn't on the board" {
-  tab = open_game()
-  tab.press_in("Hint", each("h", "enter"))
-  expect tab.is_focused("Mark it")
 }
 
 test "pencil marks come and go, and a firm mark replaces them" {

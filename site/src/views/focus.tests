@@ -1,7 +1,7 @@
 // A number marks the selected spot, so that has to be the one which has the focus.
 import random
 import test_tabs { BrowserTab, css }
-import ../player { described, mark, open_game, selected }
+import ../player { described, mark, open_game, press_all, selected }
 import ../rules/grid
 
 with test_tabs
@@ -80,4 +80,28 @@ test "a lot that has had only the focus still takes two clicks to turn" {
     tab.click("Cedar & 3rd")
     expect street(tab) == shown
   }
+}
+
+test "after a turn from a fog gauge, a number marks the lot that has the focus" {
+  tab = open_game()
+  press_all(tab, "right right right right t 2")
+  expect described(tab, css(".board :focus")) == "height 2"
+}
+
+test "whatever keys are pressed on the board, the focus is on the selected spot" {
+  set_time_limit(120s)
+  keys = "up down left right right t h enter p 1 3 backspace ctrl+z ctrl+y".split(' ').list()
+  var rng = random.new(each(1, 2))
+  tab = open_game()
+  tab.click("Fog on Birch")
+  for _ in 0..50 {
+    tab.press(keys[rng.below(keys.size)])
+    expect tab.is_focused(selected(tab))
+  }
+}
+
+test "a hint leaves the focus alone if it isn't on the board" {
+  tab = open_game()
+  tab.press_in("Hint", each("h", "enter"))
+  expect tab.is_focused("Mark it")
 }

@@ -69,14 +69,16 @@ test "two presses on Take it down leave the harder puzzle's mark, and Restart st
   expect described(tab, "Dogwood & 1st") == "height 3"
 }
 
-test "a double click on Put the sign back doesn't leave the focus on Restart" {
+test "a double click on either button changes no mark, and doesn't leave the focus on Restart" {
   tab = open_game()
   mark(tab, "Alder & 1st", 1)
   tab.click("Dogwood & 1st")
-  tab.click("Take it down")
+  if each(false, true) { tab.double_click("Take it down") } else { tab.click("Take it down") }
+  expect described(tab, "Dogwood & 1st") == "unmarked"
   wait(1s)
   tab.double_click("Put the sign back")
-  expect tab.address() == "/?puzzle=haze-1" and not tab.is_focused("Restart")
+  expect tab.address() == "/?puzzle=haze-1" and described(tab, "Alder & 1st") == "height 1"
+  expect not tab.is_focused("Restart")
 }
 
 // Presses a sign's button, and finds no control in any part of its place but the one that undoes

@@ -91,18 +91,6 @@ test "both buttons work by keyboard, and leave the focus on the lot" {
   expect tab.address() == "/?puzzle=haze-1-d1"
 }
 
-// Each button takes the place of the other.
-test "a double click on either button changes no mark" {
-  tab = open_game()
-  mark(tab, "Alder & 1st", 1)
-  tab.click("Dogwood & 1st")
-  tab.double_click("Take it down")
-  expect described(tab, "Dogwood & 1st") == "unmarked"
-  wait(1s)
-  tab.double_click("Put the sign back")
-  expect tab.address() == "/?puzzle=haze-1" and described(tab, "Alder & 1st") == "height 1"
-}
-
 test "a solved puzzle's sign comes down too, and the win is still there when it goes back" {
   set_time_limit(120s)
   tab = open_game(address: "/?puzzle=haze-2")
