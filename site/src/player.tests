@@ -112,27 +112,3 @@ pub fn hold(tab: BrowserTab, chord: Str) {
   tab.key_repeat(keys[keys.size - 1])
   for key in keys.reversed() { tab.key_up(key) }
 }
-
-// Which of the pictures' plain colors is at a point, in the coordinates of a frame this wide.
-pub fn color_name(tab: BrowserTab, canvas: Str, frame_width: F64, x: F64, y: F64) -> Text {
-  scale = tab.bounding_box(canvas).width / frame_width
-  color = tab.color_at(canvas, x * scale, y * scale)
-  match (color.r, color.g, color.b) {
-    (47, 156, 156) => "wall 1"
-    (63, 127, 208) => "wall 2"
-    (106, 102, 217) => "wall 3"
-    (156, 92, 201) => "wall 4"
-    (201, 90, 155) => "wall 5"
-    (221, 125, 92) => "wall 6"
-    (243, 245, 255) => "paper"
-    (185, 198, 255) => "pencil"
-    (111, 224, 174) => "right"
-    (255, 107, 122) => "wrong"
-    (196, 18, 47) => "crimson"
-    (255, 243, 205) => "sun"
-    (200..=255, 170..=215, 110..=135) => "lamp"
-    (125..=230, 135..=230, 170..=250) => "fog"
-    (0..=95, 0..=105, 0..=155) => "night"
-    else => "{color.r} {color.g} {color.b}"
-  }
-}

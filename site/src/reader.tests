@@ -1,7 +1,6 @@
-// Reads what's written on a canvas from its pixels, by their likeness to these shapes. So it sees
-// just what a player would, and shares nothing with the code that draws.
-import test_tabs { BoundingBox, BrowserTab, css }
-import ./player { color_name }
+// Reads a canvas from its pixels: its colors, and its text by its likeness to these shapes. So it
+// sees just what a player would, and shares nothing with the code that draws.
+import test_tabs { BoundingBox, BrowserTab, TestColor, css }
 
 // A shape has ink at each # and none at each dot. At a +, it depends on the font.
 data Alphabet {
@@ -44,6 +43,9 @@ const letters = Alphabet {
 // Points on a picture are in the units that it's drawn in.
 pub type Picture { tab: BrowserTab, canvas: Text, on_screen: BoundingBox, frame_width: F64 }
 
+pub fn Picture.of_board(tab: BrowserTab) -> Picture { Picture(tab, ".board canvas", 740.0) }
+pub fn Picture.of_street(tab: BrowserTab) -> Picture { Picture(tab, ".street canvas", 520.0) }
+
 pub fn Picture.new(tab: BrowserTab, selector: Str, frame_width: F64) -> Picture {
   canvas = css(selector)
   Picture { tab, canvas, on_screen: tab.bounding_box(canvas), frame_width }
@@ -60,7 +62,32 @@ pub fn Picture.under(self, target: Str) -> (F64, F64) {
   )
 }
 
-pub fn Picture.color(self, x: F64, y: F64) -> Text { color_name(@tab, @canvas, @frame_width, x, y) }
+pub fn Picture.pixel(self, x: F64, y: F64) -> TestColor {
+  @tab.color_at(@canvas, x * @scale(), y * @scale())
+}
+
+// Which of the pictures' plain colors is at a point.
+pub fn Picture.color(self, x: F64, y: F64) -> Text {
+  color = @pixel(x, y)
+  match (color.r, color.g, color.b) {
+    (47, 156, 156) => "wall 1"
+    (63, 127, 208) => "wall 2"
+    (106, 102, 217) => "wall 3"
+    (156, 92, 201) => "wall 4"
+    (201, 90, 155) => "wall 5"
+    (221, 125, 92) => "wall 6"
+    (243, 245, 255) => "paper"
+    (185, 198, 255) => "pencil"
+    (111, 224, 174) => "right"
+    (255, 107, 122) => "wrong"
+    (196, 18, 47) => "crimson"
+    (255, 243, 205) => "sun"
+    (200..=255, 170..=215, 110..=135) => "lamp"
+    (125..=230, 135..=230, 170..=250) => "fog"
+    (0..=95, 0..=105, 0..=155) => "night"
+    else => "{color.r} {color.g} {color.b}"
+  }
+}
 
 // Where to look for a line of text: its middle, the size of its font, and how wide it may be.
 pub data Line { x: F64, y: F64, size: F64, width: F64, is_struck: Bool = false }
@@ -116,7 +143,7 @@ fn Picture.initials(self, line: Line) -> List<Shape> {
 }
 
 fn Picture.brightness(self, x: F64, y: F64) -> Int {
-  color = @tab.color_at(@canvas, x * @scale(), y * @scale())
+  color = @pixel(x, y)
   (color.r + color.g + color.b) * color.a / (3 * 255)
 }
 

@@ -10,7 +10,7 @@ with test_tabs
 
 fn open_board(level: Level, mark_at: fn(Spot) -> Mark) -> (Picture, Game) {
   (tab, game) = open_marked(PuzzleId { level, number: 1 }, mark_at)
-  (Picture(tab, ".board canvas", 740.0), game)
+  (Picture.of_board(tab), game)
 }
 
 // How far a lot's ground is below its middle, and how high a storey is.

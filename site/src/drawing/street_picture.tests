@@ -76,7 +76,7 @@ fn open_street(sample: Sample) -> Picture {
 
   tab.click("{sample.street.title()} from the {outlook.side_name(sample.street, :start)}")
   wait(400ms)
-  Picture(tab, ".street canvas", 520.0)
+  Picture.of_street(tab)
 }
 
 fn Sample.lot_width(self) -> F64 { 352.0 / F64(@heights.size) }
@@ -125,7 +125,7 @@ test "the sun comes up when the puzzle is won, and goes when it no longer is" {
   tab = open_solved_but([:fog(0)])
   tab.set_reduced_motion(each(false, true))
   tab.click("Fog on Alder")
-  picture = Picture(tab, ".street canvas", 520.0)
+  picture = Picture.of_street(tab)
   for (key, is_won) in [("2", false), ("1", true), ("ctrl+z", false)] {
     tab.press(key)
     wait(3s)

@@ -1,5 +1,6 @@
 import test_tabs { css, wait }
-import ../player { color_name, described, open_game, open_orders }
+import ../player { described, open_game, open_orders }
+import ../reader { Picture }
 
 with test_tabs
 
@@ -19,7 +20,7 @@ test "the example counts its roofs at each depth, and only one depth fits" {
     "At depth 4, it's 1 from the west and 1 from the east.",
   ]
   wait(1s)
-  expect color_name(tab, css(".practice canvas"), 520.0, 120.0, 105.0) == "fog"
+  expect Picture(tab, ".practice canvas", 520.0).color(120.0, 105.0) == "fog"
 }
 
 test "keys don't reach the board while the help is open" {

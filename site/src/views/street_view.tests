@@ -1,18 +1,17 @@
 import test_tabs { BoundingBox, BrowserTab, css, wait }
-import ../player { color_name, described, mark, open_game, press_all, turn_to }
+import ../player { described, mark, open_game, press_all, turn_to }
+import ../reader { Picture }
 
 with test_tabs
 
 // In a city of four, the lots' middles are at these points, and each storey is 49 high.
 const lot_middles = [128.0, 216.0, 304.0, 392.0]
 
-fn color(tab: BrowserTab, x: F64, storeys_up: F64) -> Text {
-  color_name(tab, css(".street canvas"), 520.0, x, 254.0 - 49.0 * storeys_up)
-}
+fn y_at(storeys_up: F64) -> F64 { 254.0 - 49.0 * storeys_up }
 
 // Reads across the street, along the left edge of each building's wall.
-fn colors_across(tab: BrowserTab, storeys_up: F64) -> List<Text> {
-  lot_middles.map(x => color(tab, x - 24.0, storeys_up))
+fn colors_across(street: Picture, storeys_up: F64) -> List<Text> {
+  lot_middles.map(x => street.color(x - 24.0, y_at(storeys_up)))
 }
 
 test "the view's words follow the marks, right or wrong" {
@@ -47,16 +46,17 @@ test "a boulevard is drawn with its buildings, its fog, and a beam to each roof 
   tab = open_game()
   press_all(tab, "1 right 2 right 4 right 3 right 1")
   wait(1s)
-  expect colors_across(tab, 3.4) == ["night", "night", "wall 4", "night"]
-  expect colors_across(tab, 2.4) == ["night", "night", "wall 4", "wall 3"]
-  expect colors_across(tab, 1.55) == ["night", "wall 2", "wall 4", "wall 3"]
-  expect colors_across(tab, 0.9) == ["fog", "fog", "fog", "fog"]
+  street = Picture.of_street(tab)
+  expect colors_across(street, 3.4) == ["night", "night", "wall 4", "night"]
+  expect colors_across(street, 2.4) == ["night", "night", "wall 4", "wall 3"]
+  expect colors_across(street, 1.55) == ["night", "wall 2", "wall 4", "wall 3"]
+  expect colors_across(street, 0.9) == ["fog", "fog", "fog", "fog"]
   beam_heights = [0.7, 1.7, 2.7, 3.7]
-  expect beam_heights.map(up => color(tab, 90.0, up)) == ["fog", "lamp", "night", "lamp"]
-  expect beam_heights.map(up => color(tab, 430.0, up)) == ["fog", "night", "lamp", "lamp"]
+  expect beam_heights.map(up => street.color(90.0, y_at(up))) == ["fog", "lamp", "night", "lamp"]
+  expect beam_heights.map(up => street.color(430.0, y_at(up))) == ["fog", "night", "lamp", "lamp"]
 
   // Head on, the third storey is the 4's from the west, and the 3's from the east.
-  expect color(tab, 30.0, 2.1) == "wall 4" and color(tab, 472.0, 2.1) == "wall 3"
+  expect street.color(30.0, y_at(2.1)) == "wall 4" and street.color(472.0, y_at(2.1)) == "wall 3"
 }
 
 test "an avenue is drawn from north to south, with each boulevard's own fog" {
@@ -65,13 +65,14 @@ test "an avenue is drawn from north to south, with each boulevard's own fog" {
   press_all(tab, "down 0 down 2 down 0")
   tab.click("1st Avenue from the north")
   wait(1s)
-  expect colors_across(tab, 2.88) == ["fog", "night", "night", "wall 3"]
-  expect colors_across(tab, 1.88) == ["fog", "night", "fog", "wall 3"]
+  street = Picture.of_street(tab)
+  expect colors_across(street, 2.88) == ["fog", "night", "night", "wall 3"]
+  expect colors_across(street, 1.88) == ["fog", "night", "fog", "wall 3"]
 }
 
 // Where a depth of fog is in the picture, in pixels from its top.
 fn depth_y(tab: BrowserTab, depth: F64) -> F64 {
-  (254.0 - 49.0 * depth) * tab.bounding_box(css(".picture")).height / 300.0
+  y_at(depth) * tab.bounding_box(css(".picture")).height / 300.0
 }
 
 test "the view follows a drag of the fog, which is one step when it's let go" {

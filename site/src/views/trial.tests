@@ -13,7 +13,7 @@ fn is_trying(tab: BrowserTab) -> Bool { tab.is_visible(css(".trial-label")) }
 // The heights that are written under a street of four, and how deep its fog is drawn at each.
 fn drawn_street(tab: BrowserTab) -> (Text, List<Int>) {
   wait(400ms)
-  picture = Picture(tab, ".street canvas", 520.0)
+  picture = Picture.of_street(tab)
   lots = [128.0, 216.0, 304.0, 392.0]
   heights = lots.flat_map(x => picture.digits(Line { x, y: 270.0, size: 19.0, width: 18.0 }))
   depths = lots.map(x => [210.0, 161.0, 112.0].count(y => picture.color(x + 40.0, y) != "night"))
@@ -36,7 +36,7 @@ test "a trial is shown in the street view's picture and words, and nowhere else"
   ]
   expect drawn_street(tab) == ("1 3 2 4", [0, 3, 0, 0])
 
-  expect Picture(tab, ".board canvas", 740.0).color(515.5, 560.0) == "night"
+  expect Picture.of_board(tab).color(515.5, 560.0) == "night"
   expect described(tab, "Dogwood & 4th") == "unmarked"
     and described(tab, "Fog on Birch") == "unmarked"
   expect tab.is_disabled("Undo") and tab.stored(:local, "progress") == saved
@@ -98,6 +98,6 @@ test "a trial that would finish the city brings neither a win nor the sun" {
   tab.press("o")
   tab.click("Try 4 2 3 1")
   expect drawn_street(tab) == ("4 2 3 1", [0, 0, 0, 0])
-  expect Picture(tab, ".street canvas", 520.0).color(388.0, 28.0) != "sun"
+  expect Picture.of_street(tab).color(388.0, 28.0) != "sun"
   expect tab.is_visible("3 heights and 1 fog depth to find")
 }
