@@ -3,6 +3,8 @@ import icons { Icon }
 import widgets/tooltips
 import ./keyboard
 import ./session
+import ./session/dragging
+import ./session/panels
 import ./views/advice { Advice }
 import ./views/board { Board }
 import ./views/help { Help }
@@ -16,11 +18,7 @@ import ./views/switcher { Switcher }
 view Page() {
   var shows_help = false
 
-  <div
-    class="page dark"
-    class.with-orders={session.shows_orders}
-    on.keydown={keyboard.press(event)}
-  >
+  <div class="page dark" class.with-orders={panels.shows_orders} on.keydown={keyboard.press(event)}>
     <header>
       <hgroup>
         <h1>"Skyline " <span>"in the Fog"</span></h1>
@@ -31,10 +29,10 @@ view Page() {
         <Icon name={icons.circle_question_mark}/><span class="wide-only">"How to play"</span>
       </button>
     </header>
-    <main class="front-{session.in_front.name}">
-      if session.current is some(game) and session.pictured is some(pictured) {
+    <main class="front-{panels.in_front.name}">
+      if session.current is some(game) and dragging.pictured is some(pictured) {
         <Board game={pictured}/>
-        if session.shows_orders { <Orders game={game}/> }
+        if panels.shows_orders { <Orders game={game}/> }
         <div class="beside">
           <StreetView game={pictured} has_grips={not game.is_won()}/>
           <Keypad game={game}/>

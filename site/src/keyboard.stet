@@ -1,6 +1,7 @@
 // The keys that play the game. The help sheet lists these same commands.
 import widgets/shortcuts { Command }
 import ./session
+import ./session/hinting
 import ./views/board
 import ./views/orders
 
@@ -55,7 +56,7 @@ pub fn press(event: KeyEvent) {
     :end_trial => orders.leave_trial()
     :pencil => session.toggle_pencil()
     :erase => session.erase()
-    :hint => session.ask_for_hint()
+    :hint => hinting.ask()
     :undo => session.step_back()
     :redo => session.step_forward()
   }

@@ -6,27 +6,12 @@ import extra/undo
 import ./rules/cursor { Cursor }
 import ./rules/game { Crossing, Game, Mark }
 import ./rules/grid { Spot, Street }
-import ./rules/hints { Hint, next_hint }
 import ./rules/levels { Level, PuzzleId }
 import ./rules/marking { with_orders_marked }
 import ./rules/progress { Progress, Step }
 import ./rules/puzzle { Puzzle }
-import ./rules/worksheet { Trial, trial_of }
-
-// A bank of fog that a pointer is holding. Its mark isn't made until it's let go.
-data HeldFog {
-  pointer: Int,
-  row: Int,
-  grabbed_y: F64,
-  depth: Int? = none,  // This is none until it has moved, so that a click marks nothing.
-}
-
-pub table Panel | title: Str {
-  keypad        | "Keypad"
-  street        | "Street"
-  orders        | "Orders"
-  advice        | "Hints"
-}
+import ./session/interruptions { interrupt }
+import ./session/panels
 
 pub var puzzle_id = Progress {}.latest()
 
@@ -38,15 +23,8 @@ pub var current: Game? = none
 pub var selection = Cursor {}
 var awaits_first_click = false  // The selected spot has had only the focus so far.
 pub var is_pencil = false
-pub var shows_orders = false
-pub var in_front = Panel.keypad  // A phone shows only this one.
-pub var trial: Trial? = none
-pub var hint: Hint? = none
-var held_fog: HeldFog? = none
 var history = undo.History<Game>.new()
 
-// The game as it's drawn, which includes any fog that's being held.
-pub live pictured = @current.map(game => with_held_fog(game))
 pub live sign_down = if @current is none { none } else { @puzzle_id.sign_down }
 pub live solved_count = @saved.value.solved.size
 pub live can_undo = @history.can_undo()
@@ -55,18 +33,8 @@ pub live can_redo = @history.can_redo()
 live saved = storage.slot("progress", Progress {}, on.outside_change: adopt_saved_marks())
 live requested_id = PuzzleId.from_code(router.query("puzzle") else "")
 
-// The selection is inside the city, and a hint that's showing is about the marks as they are now.
+// The selection is inside the city.
 tested claim if @current is some(game) { @selection.spot.is_in(game.size()) }
-tested claim if @hint is some(shown) { @current is some(game) and next_hint(game) == shown }
-
-// So is a trial, which is of the selected street, and lasts no longer than the worksheet is open.
-tested claim if @trial is some(shown) {
-  @shows_orders
-    and @current is some(game)
-    and trial_of(game, @selection.street(), shown.order) == shown
-}
-
-tested claim @in_front != :orders or @shows_orders
 
 // Marks are saved under the puzzle's name, so the game has just the signs that its name says.
 tested claim if @current is some(game) {
@@ -84,7 +52,6 @@ task load_puzzle {
   stays_in_city = @ordinary is not none and @current is not none
   @puzzle_id = id
   show(none)
-  if @in_front == :advice { @in_front = :keypad }
   @history.clear()
   @saved.change(progress => progress.note_opened(id))
 
@@ -144,33 +111,11 @@ pub fn move_selection(down: i8, east: i8) {
   select(@selection.moved(down, east, game.size()))
 }
 
-// Another street may have no grip for the fog that's held, so this drops it.
-fn select(cursor: Cursor) {
-  if cursor != @selection { end_trial() }
+pub fn select(cursor: Cursor) {
+  interrupt(if cursor == @selection { :selected_again } else { :selection_changed })
   @selection = cursor
   @awaits_first_click = false
-  @held_fog = none
 }
-
-pub fn bring_forward(panel: Panel) {
-  @in_front = panel
-  if panel == :orders { @shows_orders = true }
-}
-
-pub fn close_orders() {
-  @shows_orders = false
-  if @in_front == :orders { @in_front = :keypad }
-  end_trial()
-}
-
-pub fn toggle_trial(order: [Int]) {
-  if @trial is some(shown) and shown.order == order { return end_trial() }
-  @trial = trial_of(@current else return, @selection.street(), order)
-  @held_fog = none
-  bring_forward(:street)
-}
-
-pub fn end_trial() { @trial = none }
 
 pub fn toggle_pencil() { @is_pencil = not @is_pencil }
 
@@ -184,57 +129,8 @@ pub fn enter(value: Int) {
 
 pub fn erase() { make_marks([(@selection.spot, :blank)]) }
 
-pub fn grab_fog(pointer: Int, row: Int, y: F64) {
-  @held_fog = HeldFog { pointer, row, grabbed_y: y }
-}
-
-// The pointer's place and a storey's height are both in the window's pixels.
-pub fn drag_fog(pointer: Int, y: F64, storey: F64) {
-  game = @current else return
-  if edit @held_fog is some(held) and held.pointer == pointer {
-    rise = ((held.grabbed_y - y) / storey).round()
-    if rise == 0.0 and held.depth is none { return }
-    marked = game.city().at(:fog(held.row))
-    held.depth = (F64(marked) + rise).to_int_clamped(0, game.size() - 1)
-  }
-}
-
-pub fn release_fog(pointer: Int) {
-  held = @held_fog else return
-  if held.pointer != pointer { return }
-  @held_fog = none
-  if held.depth is some(depth) { make_marks([(:fog(held.row), :firm(depth))]) }
-}
-
-pub fn cancel_drag() { @held_fog = none }
-
-fn with_held_fog(take game: Game) -> Game {
-  if @held_fog is some(held) and held.depth is some(depth) {
-    game.mark(:fog(held.row), :firm(depth))
-  }
-
-  game
-}
-
-pub fn ask_for_hint() {
-  found = next_hint(@current else return) else return
-  spot = if found.marks.is_empty() { @selection.spot } else { found.marks[0].0 }
-  select(Cursor { spot }.turned_to(found.street))
-  @hint = found
-  bring_forward(:advice)
-}
-
-pub fn take_hint() {
-  found = @hint else return
-  if found.restored is some(crossing) {
-    set_crossed(crossing, false)
-  } else {
-    make_marks(found.marks)
-  }
-}
-
 // A solved puzzle takes no marks, so that a stray key can't spoil it.
-fn make_marks(marks: [(Spot, Mark)]) {
+pub fn make_marks(marks: [(Spot, Mark)]) {
   var game = copy @current else return
   if game.is_won() { return }
   for (spot, mark) in marks { game.mark(spot, mark) }
@@ -287,11 +183,8 @@ fn keep(game: Game) {
   show(taken.after)
 }
 
-// A hint, a trial or a drag is about the marks that it began from, so it goes when they change.
 fn show(take game: Game?) {
-  if game is some(shown) and shown.is_won() { bring_forward(:advice) }
+  panels.follow_game(game)
   @current = game
-  @hint = none
-  @trial = none
-  @held_fog = none
+  interrupt(:game_changed)
 }

@@ -4,6 +4,7 @@ import ../rules/game { Game }
 import ../rules/hints { Hint }
 import ../rules/wording
 import ../session
+import ../session/hinting
 
 pub view Advice(game: Game) {
   <section class="panel advice" class.won={game.is_won()} aria-label="Advice" tabindex="-1">
@@ -13,7 +14,7 @@ pub view Advice(game: Game) {
         <p>
           "You found every roof and every bank of fog. That makes {session.solved_count.with_noun("city", "cities")} solved."
         </p>
-      } else if session.hint is some(hint) {
+      } else if hinting.shown is some(hint) {
         <Reasoning hint={hint}/>
       } else {
         <p class="remaining">{remaining(game)}</p>
@@ -24,10 +25,8 @@ pub view Advice(game: Game) {
       }
     </div>
     if not game.is_won() {
-      <button
-        on.click={if session.hint is none { session.ask_for_hint() } else { session.take_hint() }}
-      >
-        <Icon name={icons.lightbulb}/>{hint_label(session.hint)}
+      <button on.click={if hinting.shown is none { hinting.ask() } else { hinting.accept() }}>
+        <Icon name={icons.lightbulb}/>{hint_label(hinting.shown)}
       </button>
     } else if session.puzzle_id.stepped(1) is some(next) {
       <button on.click={session.open(next)}>

@@ -7,34 +7,36 @@ import ../rules/outlook
 import ../rules/wording
 import ../rules/worksheet { Worksheet }
 import ../session
+import ../session/panels
+import ../session/trials
 import ./board
 
 // The focus goes into the worksheet as it opens, and back to the board as it closes.
 pub fn open() {
-  session.bring_forward(:orders)
-  Window.focus(if session.trial is some(trial) { order_id(trial.order) } else { "orders" })
+  panels.bring_forward(:orders)
+  Window.focus(if trials.shown is some(trial) { order_id(trial.order) } else { "orders" })
 }
 
 pub fn close() {
-  session.close_orders()
+  panels.close_orders()
   Window.focus(board.spot_id(session.selection.spot))
 }
 
 pub fn toggle() {
-  if session.shows_orders { close() } else { open() }
+  if panels.shows_orders { close() } else { open() }
 }
 
 // Ends a trial, and goes back to its order in the list.
 pub fn leave_trial() {
-  if session.trial is none { return }
+  if trials.shown is none { return }
   open()
-  session.end_trial()
+  trials.end()
 }
 
 // On a phone, a trial hides the list, so the focus goes to the button that leads back.
 fn choose(order: [Int]) {
-  session.toggle_trial(order)
-  if session.trial is not none { Window.focus("back-to-list") }
+  trials.toggle(order)
+  if trials.shown is not none { Window.focus("back-to-list") }
 }
 
 fn order_id(order: [Int]) -> HtmlName {
@@ -44,7 +46,7 @@ fn order_id(order: [Int]) -> HtmlName {
 }
 
 pub view OrdersButton() {
-  <button class="small orders-button" aria-expanded={session.shows_orders} on.click={toggle()}>
+  <button class="small orders-button" aria-expanded={panels.shows_orders} on.click={toggle()}>
     <Icon name={icons.list_ordered}/>"Orders"
   </button>
 }
@@ -88,7 +90,7 @@ view Order(game: Game, street: Street, order: List<Int>) {
       id={order_id(order)}
       aria-label={if @is_crossed { "Try {@name}, crossed out" } else { "Try {@name}" }}
       aria-description={@depths}
-      aria-pressed={session.trial?.order == order}
+      aria-pressed={trials.shown?.order == order}
       on.click={choose(order)}
     >
       <span class="heights">

@@ -4,16 +4,18 @@ import ../drawing/layout { Area }
 import ../drawing/paint { Pen }
 import ../drawing/scene { Scene }
 import ../session
+import ../session/dragging
+import ../session/trials
 
 // The fog drifts so slowly that this is smooth enough, and a frame with no change isn't drawn.
 const drift_steps_per_second = 20.0
 
-pub fn game_scene() -> Scene? { Scene(try session.pictured, session.selection) }
+pub fn game_scene() -> Scene? { Scene(try dragging.pictured, session.selection) }
 
 // A trial takes the place of the marks, but it wins nothing, so it can't bring the dawn.
 pub fn street_scene() -> Scene? {
   marked = try game_scene()
-  trial = session.trial else return marked
+  trial = trials.shown else return marked
   Scene { ..Scene(trial.game, session.selection), dawn: marked.dawn }
 }
 

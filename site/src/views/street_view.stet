@@ -9,6 +9,8 @@ import ../rules/outlook { End }
 import ../rules/wording
 import ../rules/worksheet { Trial }
 import ../session
+import ../session/dragging
+import ../session/trials
 import ./orders
 import ./stage
 
@@ -16,13 +18,13 @@ pub view StreetView(game: Game, has_grips: Bool) {
   live street = session.selection.street()
   live crossing = session.selection.cross_street()
 
-  <section class="panel street" class.trying={session.trial is not none} aria-label="Street view">
+  <section class="panel street" class.trying={trials.shown is not none} aria-label="Street view">
     <header>
       <h2>{@street.title()}</h2>
       <button class="ghost small turn" on.click={session.turn_to(@crossing)}>
         <Icon name={icons.corner_down_right}/>"Turn to {@crossing.short_title()}"
       </button>
-      if session.trial is not none {
+      if trials.shown is not none {
         <button
           class="ghost small back"
           id="back-to-list"
@@ -37,28 +39,28 @@ pub view StreetView(game: Game, has_grips: Bool) {
       class="picture"
       on.pointermove={
         storey = street_layout.storey_height(game.size()) * event.height / frame.height
-        session.drag_fog(event.id, event.client_y, storey)
+        dragging.move(event.id, event.client_y, storey)
       }
-      on.pointerup={session.release_fog(event.id)}
-      on.pointercancel={session.cancel_drag()}
+      on.pointerup={dragging.release(event.id)}
+      on.pointercancel={dragging.cancel()}
     >
       <canvas
         aria-hidden="true"
         on.mount={await stage.animate(element, frame, stage.street_scene, street_picture.draw)}
       ></canvas>
-      if session.trial is not none {
+      if trials.shown is not none {
         <span class="trial-label">"Trial"</span>
       } else if has_grips {
         <Grips game={game} street={@street}/>
       }
     </div>
     <div id="trial" role="status">
-      if session.trial is some(trial) { <p>{describe_trial(trial, @street)}</p> }
+      if trials.shown is some(trial) { <p>{describe_trial(trial, @street)}</p> }
     </div>
     <ul>
       for end in End.all {
         <li>
-          if session.trial is some(trial) {
+          if trials.shown is some(trial) {
             {describe(trial.game, @street, end, "this trial shows")}
           } else {
             {describe(game, @street, end, "your marks show")}
@@ -80,7 +82,7 @@ view Grips(game: Game, street: Street) {
       style.left="{100.0 * street_layout.grip_left(street, row, game.size()) / frame.width}%"
       style.width="{100.0 * street_layout.grip_width / frame.width}%"
       style.top="{100.0 * street_layout.grip_y(depth else 0, game.size()) / frame.height}%"
-      on.pointerdown={if event.button == 0 { session.grab_fog(event.id, row, event.client_y) }}
+      on.pointerdown={if event.button == 0 { dragging.grab(event.id, row, event.client_y) }}
       // With this, the grip follows the pointer even outside the picture.
       on.pointermove={}
     >

@@ -1,0 +1,29 @@
+// The hint that's showing. It marks nothing until it's taken.
+import ../rules/cursor { Cursor }
+import ../rules/hints { Hint, next_hint }
+import ../session
+import ./panels
+
+pub var shown: Hint? = none
+
+// A hint is about the marks as they are now.
+tested claim if @shown is some(hint) { session.current is some(game) and next_hint(game) == hint }
+
+pub fn ask() {
+  hint = next_hint(session.current else return) else return
+  spot = if hint.marks.is_empty() { session.selection.spot } else { hint.marks[0].0 }
+  session.select(Cursor { spot }.turned_to(hint.street))
+  @shown = hint
+  panels.bring_forward(:advice)
+}
+
+pub fn accept() {
+  hint = @shown else return
+  if hint.restored is some(crossing) {
+    session.set_crossed(crossing, false)
+  } else {
+    session.make_marks(hint.marks)
+  }
+}
+
+pub fn dismiss() { @shown = none }

@@ -1,0 +1,23 @@
+// The order that's being tried in the street view. It marks nothing.
+import ../rules/worksheet { Trial, trial_of }
+import ../session
+import ./interruptions { interrupt }
+import ./panels
+
+pub var shown: Trial? = none
+
+// A trial is of the selected street under the marks as they are, and needs the worksheet open.
+tested claim if @shown is some(trial) {
+  panels.shows_orders
+    and session.current is some(game)
+    and trial_of(game, session.selection.street(), trial.order) == trial
+}
+
+pub fn toggle(order: [Int]) {
+  if @shown is some(trial) and trial.order == order { return end() }
+  @shown = trial_of(session.current else return, session.selection.street(), order)
+  interrupt(:trial_began)
+  panels.bring_forward(:street)
+}
+
+pub fn end() { @shown = none }
