@@ -2,7 +2,7 @@
 import widgets/shortcuts { Command }
 import ./session
 import ./session/hinting
-import ./views/board
+import ./session/selection
 import ./views/orders
 
 pub type Action =
@@ -47,11 +47,8 @@ pub fn press(event: KeyEvent) {
   if event.repeat and not may_repeat { return }
   match chosen {
     :enter(value) => session.enter(value)
-    :move(down, east) => {
-      session.move_selection(down, east)
-      Window.focus(board.spot_id(session.selection.spot))
-    }
-    :turn => session.turn_to(session.selection.cross_street())
+    :move(down, east) => selection.move(down, east)
+    :turn => selection.turn_to(selection.cursor.cross_street())
     :orders => orders.toggle()
     :end_trial => orders.leave_trial()
     :pencil => session.toggle_pencil()

@@ -5,13 +5,14 @@ import worker
 import extra/undo
 import ./rules/cursor { Cursor }
 import ./rules/game { Crossing, Game, Mark }
-import ./rules/grid { Spot, Street }
+import ./rules/grid { Spot }
 import ./rules/levels { Level, PuzzleId }
 import ./rules/marking { with_orders_marked }
 import ./rules/progress { Progress, Step }
 import ./rules/puzzle { Puzzle }
 import ./session/interruptions { interrupt }
 import ./session/panels
+import ./session/selection
 
 pub var puzzle_id = Progress {}.latest()
 
@@ -20,8 +21,6 @@ var ordinary: Puzzle? = none
 
 // This is none while the puzzle is being made.
 pub var current: Game? = none
-pub var selection = Cursor {}
-var awaits_first_click = false  // The selected spot has had only the focus so far.
 pub var is_pencil = false
 var history = undo.History<Game>.new()
 
@@ -32,9 +31,6 @@ pub live can_redo = @history.can_redo()
 
 live saved = storage.slot("progress", Progress {}, on.outside_change: adopt_saved_marks())
 live requested_id = PuzzleId.from_code(router.query("puzzle") else "")
-
-// The selection is inside the city.
-tested claim if @current is some(game) { @selection.spot.is_in(game.size()) }
 
 // Marks are saved under the puzzle's name, so the game has just the signs that its name says.
 tested claim if @current is some(game) {
@@ -59,7 +55,7 @@ task load_puzzle {
   @ordinary = with_signs
   puzzle = id.puzzle_from(with_signs) else return redirect(id.ordinary())
   game = @saved.value.game_for(id, puzzle)
-  if not stays_in_city { select(Cursor.starting(game)) }
+  if not stays_in_city { selection.select(Cursor.starting(game)) }
   show(game)
 }
 
@@ -88,46 +84,21 @@ pub fn move_sign(id: PuzzleId) { router.step("?puzzle={id.code()}") }
 
 pub fn put_sign_back() {
   lot = @sign_down else return
-  select(Cursor { ..@selection, spot: lot.spot() })
+  selection.select(Cursor { ..selection.cursor, spot: lot.spot() })
   move_sign(@puzzle_id.ordinary())
-}
-
-pub fn follow_focus(spot: Spot) {
-  if spot == @selection.spot { return }
-  select(@selection.picked(spot))
-  @awaits_first_click = true
-}
-
-// A press gives the focus before it clicks, and the two together mustn't turn the corner.
-pub fn pick(spot: Spot) {
-  is_picked = @awaits_first_click and spot == @selection.spot
-  select(if is_picked { @selection } else { @selection.picked(spot) })
-}
-
-pub fn turn_to(street: Street) { select(@selection.turned_to(street)) }
-
-pub fn move_selection(down: i8, east: i8) {
-  game = @current else return
-  select(@selection.moved(down, east, game.size()))
-}
-
-pub fn select(cursor: Cursor) {
-  interrupt(if cursor == @selection { :selected_again } else { :selection_changed })
-  @selection = cursor
-  @awaits_first_click = false
 }
 
 pub fn toggle_pencil() { @is_pencil = not @is_pencil }
 
 pub fn enter(value: Int) {
   game = @current else return
-  spot = @selection.spot
+  spot = selection.cursor.spot
   make_marks([
     (spot, if @is_pencil { game.marks.at(spot).with_pencil(value) } else { :firm(value) }),
   ])
 }
 
-pub fn erase() { make_marks([(@selection.spot, :blank)]) }
+pub fn erase() { make_marks([(selection.cursor.spot, :blank)]) }
 
 // A solved puzzle takes no marks, so that a stray key can't spoil it.
 pub fn make_marks(marks: [(Spot, Mark)]) {
@@ -144,7 +115,7 @@ pub fn set_crossed(crossing: Crossing, is_crossed: Bool) {
 }
 
 pub fn mark_orders() {
-  take_step(with_orders_marked(@current else return, @selection.street()))
+  take_step(with_orders_marked(@current else return, selection.cursor.street()))
 }
 
 pub fn start_over() {

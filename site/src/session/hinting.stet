@@ -3,6 +3,7 @@ import ../rules/cursor { Cursor }
 import ../rules/hints { Hint, next_hint }
 import ../session
 import ./panels
+import ./selection
 
 pub var shown: Hint? = none
 
@@ -11,8 +12,8 @@ tested claim if @shown is some(hint) { session.current is some(game) and next_hi
 
 pub fn ask() {
   hint = next_hint(session.current else return) else return
-  spot = if hint.marks.is_empty() { session.selection.spot } else { hint.marks[0].0 }
-  session.select(Cursor { spot }.turned_to(hint.street))
+  spot = if hint.marks.is_empty() { selection.cursor.spot } else { hint.marks[0].0 }
+  selection.select(Cursor { spot }.turned_to(hint.street))
   @shown = hint
   panels.bring_forward(:advice)
 }

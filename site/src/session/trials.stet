@@ -3,6 +3,7 @@ import ../rules/worksheet { Trial, trial_of }
 import ../session
 import ./interruptions { interrupt }
 import ./panels
+import ./selection
 
 pub var shown: Trial? = none
 
@@ -10,12 +11,12 @@ pub var shown: Trial? = none
 tested claim if @shown is some(trial) {
   panels.shows_orders
     and session.current is some(game)
-    and trial_of(game, session.selection.street(), trial.order) == trial
+    and trial_of(game, selection.cursor.street(), trial.order) == trial
 }
 
 pub fn toggle(order: [Int]) {
   if @shown is some(trial) and trial.order == order { return end() }
-  @shown = trial_of(session.current else return, session.selection.street(), order)
+  @shown = trial_of(session.current else return, selection.cursor.street(), order)
   interrupt(:trial_began)
   panels.bring_forward(:street)
 }

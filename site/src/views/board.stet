@@ -7,19 +7,10 @@ import ../rules/game { Game }
 import ../rules/grid { Spot, Street }
 import ../rules/outlook { End }
 import ../rules/wording
-import ../session
+import ../session/selection { spot_id }
 import ./stage
 
 pub view Board(game: Game) {
-  // A number marks the selected spot, so no other spot may be left with the focus.
-  task follow_selection {
-    restart on session.selection.spot
-
-    if document.query_selector(".board [aria-current]:focus") is not none {
-      Window.focus(spot_id(session.selection.spot))
-    }
-  }
-
   <div class="board" role="group" aria-label="The city">
     <canvas
       aria-hidden="true"
@@ -31,10 +22,10 @@ pub view Board(game: Game) {
         id={spot_id(spot)}
         aria-label={spot.title()}
         aria-description={describe_spot(game, spot)}
-        aria-current={spot == session.selection.spot}
-        tabindex={if spot == session.selection.spot { 0 } else { -1 }}
-        on.focus={session.follow_focus(spot)}
-        on.click={session.pick(spot)}
+        aria-current={spot == selection.cursor.spot}
+        tabindex={if spot == selection.cursor.spot { 0 } else { -1 }}
+        on.focus={selection.note_focus(spot)}
+        on.click={selection.note_click(spot)}
       />
     }
     for at, street in grid.streets(game.size()) key at {
@@ -44,7 +35,7 @@ pub view Board(game: Game) {
           aria-label="{street.title()} from the {outlook.side_name(street, end)}"
           aria-description={describe_count(game, street, end)}
           tabindex="-1"
-          on.click={session.turn_to(street)}
+          on.click={selection.turn_to(street)}
         />
       }
     }
@@ -60,13 +51,6 @@ view Target(area: Area, ...button) {
     style.height="{100.0 * area.height / layout.board.height}%"
     ...
   ></button>
-}
-
-pub fn spot_id(spot: Spot) -> HtmlName {
-  match spot {
-    :roof(row, column) => "roof-{row}-{column}"
-    :fog(row) => "fog-{row}"
-  }
 }
 
 fn describe_spot(game: Game, spot: Spot) -> Text {

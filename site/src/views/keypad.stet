@@ -3,11 +3,12 @@ import icons { Icon }
 import ../rules/game { Game }
 import ../rules/grid { Spot }
 import ../session
+import ../session/selection
 import ./orders { OrdersButton }
 import ./signs { PutBackButton, TakeDownButton }
 
 pub view Keypad(game: Game) {
-  live spot = session.selection.spot
+  live spot = selection.cursor.spot
   live mark = game.marks.at(@spot)
   live is_locked = game.has_sign(@spot) or game.is_won()
   live harder = if game.has_sign(@spot) { session.puzzle_id.with_sign_down(@spot) } else { none }

@@ -8,8 +8,8 @@ import ../rules/wording
 import ../rules/worksheet { Worksheet }
 import ../session
 import ../session/panels
+import ../session/selection
 import ../session/trials
-import ./board
 
 // The focus goes into the worksheet as it opens, and back to the board as it closes.
 pub fn open() {
@@ -19,7 +19,7 @@ pub fn open() {
 
 pub fn close() {
   panels.close_orders()
-  Window.focus(board.spot_id(session.selection.spot))
+  selection.focus()
 }
 
 pub fn toggle() {
@@ -52,7 +52,7 @@ pub view OrdersButton() {
 }
 
 pub view Orders(game: Game) {
-  live street = session.selection.street()
+  live street = selection.cursor.street()
   live sheet = Worksheet(game, @street)
   live can_mark = with_orders_marked(game, @street) != game
 

@@ -1,7 +1,8 @@
-// Doing without a rooftop sign.
+// Doing without a rooftop sign. Each button goes once it's been used, so it hands the focus to the
+// sign's lot.
 import ../rules/levels { PuzzleId }
 import ../session
-import ./board
+import ../session/selection
 
 // It's in the page's header, so that a phone shows it whichever panel is in front.
 pub view SignNotice() {
@@ -18,7 +19,7 @@ pub view TakeDownButton(harder: PuzzleId, is_needed: Bool) {
     disabled={is_needed}
     on.click={
       session.move_sign(harder)
-      focus_lot()
+      selection.focus()
     }
   >
     "Take it down"
@@ -31,12 +32,9 @@ pub view PutBackButton() {
     aria-describedby="sign-notice"
     on.click={
       session.put_sign_back()
-      focus_lot()
+      selection.focus()
     }
   >
     "Put the sign back"
   </button>
 }
-
-// Each button goes once it's been used, so it can't keep the focus.
-fn focus_lot() { Window.focus(board.spot_id(session.selection.spot)) }

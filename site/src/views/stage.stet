@@ -3,20 +3,20 @@ import browser
 import ../drawing/layout { Area }
 import ../drawing/paint { Pen }
 import ../drawing/scene { Scene }
-import ../session
 import ../session/dragging
+import ../session/selection
 import ../session/trials
 
 // The fog drifts so slowly that this is smooth enough, and a frame with no change isn't drawn.
 const drift_steps_per_second = 20.0
 
-pub fn game_scene() -> Scene? { Scene(try dragging.pictured, session.selection) }
+pub fn game_scene() -> Scene? { Scene(try dragging.pictured, selection.cursor) }
 
 // A trial takes the place of the marks, but it wins nothing, so it can't bring the dawn.
 pub fn street_scene() -> Scene? {
   marked = try game_scene()
   trial = trials.shown else return marked
-  Scene { ..Scene(trial.game, session.selection), dawn: marked.dawn }
+  Scene { ..Scene(trial.game, selection.cursor), dawn: marked.dawn }
 }
 
 // Draws each frame, in the coordinates of `frame`, for as long as the canvas is on the page.

@@ -8,20 +8,20 @@ import ../rules/grid { Street }
 import ../rules/outlook { End }
 import ../rules/wording
 import ../rules/worksheet { Trial }
-import ../session
 import ../session/dragging
+import ../session/selection
 import ../session/trials
 import ./orders
 import ./stage
 
 pub view StreetView(game: Game, has_grips: Bool) {
-  live street = session.selection.street()
-  live crossing = session.selection.cross_street()
+  live street = selection.cursor.street()
+  live crossing = selection.cursor.cross_street()
 
   <section class="panel street" class.trying={trials.shown is not none} aria-label="Street view">
     <header>
       <h2>{@street.title()}</h2>
-      <button class="ghost small turn" on.click={session.turn_to(@crossing)}>
+      <button class="ghost small turn" on.click={selection.turn_to(@crossing)}>
         <Icon name={icons.corner_down_right}/>"Turn to {@crossing.short_title()}"
       </button>
       if trials.shown is not none {
