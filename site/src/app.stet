@@ -2,9 +2,9 @@
 import icons { Icon }
 import widgets/tooltips
 import ./keyboard
-import ./session
 import ./session/dragging
 import ./session/panels
+import ./session/play
 import ./views/advice { Advice }
 import ./views/board { Board }
 import ./views/help { Help }
@@ -30,7 +30,7 @@ view Page() {
       </button>
     </header>
     <main class="front-{panels.in_front.name}">
-      if session.current is some(game) and dragging.pictured is some(pictured) {
+      if play.current is some(game) and dragging.pictured is some(pictured) {
         <Board game={pictured}/>
         if panels.shows_orders { <Orders game={game}/> }
         <div class="beside">

@@ -1,7 +1,7 @@
 // The keys that play the game. The help sheet lists these same commands.
 import widgets/shortcuts { Command }
-import ./session
 import ./session/hinting
+import ./session/play
 import ./session/selection
 import ./views/orders
 
@@ -46,16 +46,16 @@ pub fn press(event: KeyEvent) {
   may_repeat = chosen is :move(_, _) | :undo | :redo
   if event.repeat and not may_repeat { return }
   match chosen {
-    :enter(value) => session.enter(value)
+    :enter(value) => play.enter(value)
     :move(down, east) => selection.move(down, east)
     :turn => selection.turn_to(selection.cursor.cross_street())
     :orders => orders.toggle()
     :end_trial => orders.leave_trial()
-    :pencil => session.toggle_pencil()
-    :erase => session.erase()
+    :pencil => play.toggle_pencil()
+    :erase => play.erase()
     :hint => hinting.ask()
-    :undo => session.step_back()
-    :redo => session.step_forward()
+    :undo => play.step_back()
+    :redo => play.step_forward()
   }
 }
 

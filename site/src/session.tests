@@ -1,6 +1,10 @@
+// Loading and saving, which span the files in session/.
 import json
 import test_tabs { BrowserTab, css, open_blank_tab, wait }
 import ./player { described, mark, open_game, press_all, selected, visit, wait_for_board }
+import ./rules/grid { Spot }
+import ./rules/levels { PuzzleId }
+import ./rules/progress { Progress }
 import ./rules/samples { first_game }
 
 with test_tabs

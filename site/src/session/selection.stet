@@ -6,13 +6,13 @@
 import browser
 import ../rules/cursor { Cursor }
 import ../rules/grid { Spot, Street }
-import ../session
 import ./interruptions { interrupt }
+import ./play
 
 pub var cursor = Cursor {}
 var awaits_first_click = false  // The selected spot has had only the focus so far.
 
-tested claim if session.current is some(game) { @cursor.spot.is_in(game.size()) }
+tested claim if play.current is some(game) { @cursor.spot.is_in(game.size()) }
 
 pub fn select(next: Cursor) {
   interrupt(if next == @cursor { :selected_again } else { :selection_changed })
@@ -24,7 +24,7 @@ pub fn turn_to(street: Street) { select(@cursor.turned_to(street)) }
 
 // The arrow keys bring the focus to the board, from wherever it is.
 pub fn move(down: i8, east: i8) {
-  game = session.current else return
+  game = play.current else return
   select(@cursor.moved(down, east, game.size()))
   focus()
 }

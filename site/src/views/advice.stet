@@ -3,8 +3,10 @@ import icons { Icon }
 import ../rules/game { Game }
 import ../rules/hints { Hint }
 import ../rules/wording
-import ../session
+import ../session/address
 import ../session/hinting
+import ../session/loading
+import ../session/saving
 
 pub view Advice(game: Game) {
   <section class="panel advice" class.won={game.is_won()} aria-label="Advice" tabindex="-1">
@@ -12,7 +14,7 @@ pub view Advice(game: Game) {
       if game.is_won() {
         <h2>"Good morning!"</h2>
         <p>
-          "You found every roof and every bank of fog. That makes {session.solved_count.with_noun("city", "cities")} solved."
+          "You found every roof and every bank of fog. That makes {saving.solved_count.with_noun("city", "cities")} solved."
         </p>
       } else if hinting.shown is some(hint) {
         <Reasoning hint={hint}/>
@@ -28,8 +30,8 @@ pub view Advice(game: Game) {
       <button on.click={if hinting.shown is none { hinting.ask() } else { hinting.accept() }}>
         <Icon name={icons.lightbulb}/>{hint_label(hinting.shown)}
       </button>
-    } else if session.puzzle_id.stepped(1) is some(next) {
-      <button on.click={session.open(next)}>
+    } else if loading.puzzle_id.stepped(1) is some(next) {
+      <button on.click={address.open(next)}>
         "Play {next.title()}"<Icon name={icons.arrow_right}/>
       </button>
     }

@@ -2,7 +2,8 @@
 import icons { Icon }
 import ../rules/game { Game }
 import ../rules/grid { Spot }
-import ../session
+import ../session/loading
+import ../session/play
 import ../session/selection
 import ./orders { OrdersButton }
 import ./signs { PutBackButton, TakeDownButton }
@@ -11,19 +12,19 @@ pub view Keypad(game: Game) {
   live spot = selection.cursor.spot
   live mark = game.marks.at(@spot)
   live is_locked = game.has_sign(@spot) or game.is_won()
-  live harder = if game.has_sign(@spot) { session.puzzle_id.with_sign_down(@spot) } else { none }
+  live harder = if game.has_sign(@spot) { loading.puzzle_id.with_sign_down(@spot) } else { none }
   live is_needed = @harder is some(id) and id.puzzle_from(game.puzzle) is none
 
   <section class="panel keypad" aria-label="Marks">
     <header>
       <p class="prompt" id="prompt">{prompt(game, @spot, @is_needed)}</p><OrdersButton/>
     </header>
-    <div class="numbers" class.pencil={session.is_pencil} class.unsure={@mark is :pencil(_)}>
+    <div class="numbers" class.pencil={play.is_pencil} class.unsure={@mark is :pencil(_)}>
       for number in @spot.values(game.size()) {
         <button
           aria-pressed={@mark.has(number)}
           disabled={@is_locked}
-          on.click={session.enter(number)}
+          on.click={play.enter(number)}
         >
           "{number}"
         </button>
@@ -31,23 +32,23 @@ pub view Keypad(game: Game) {
     </div>
     if @harder is some(id) { <TakeDownButton harder={id} is_needed={@is_needed}/> }
     <div class="tools">
-      <button class="ghost" aria-pressed={session.is_pencil} on.click={session.toggle_pencil()}>
+      <button class="ghost" aria-pressed={play.is_pencil} on.click={play.toggle_pencil()}>
         <Icon name={icons.pencil}/>"Pencil"
       </button>
-      <button class="ghost" disabled={@is_locked or @mark == :blank} on.click={session.erase()}>
+      <button class="ghost" disabled={@is_locked or @mark == :blank} on.click={play.erase()}>
         <Icon name={icons.eraser}/>"Erase"
       </button>
-      <button class="ghost" disabled={not session.can_undo} on.click={session.step_back()}>
+      <button class="ghost" disabled={not play.can_undo} on.click={play.step_back()}>
         <Icon name={icons.undo_2}/>"Undo"
       </button>
-      <button class="ghost" disabled={not session.can_redo} on.click={session.step_forward()}>
+      <button class="ghost" disabled={not play.can_redo} on.click={play.step_forward()}>
         <Icon name={icons.redo_2}/>"Redo"
       </button>
-      <button class="ghost" disabled={game == Game(game.puzzle)} on.click={session.start_over()}>
+      <button class="ghost" disabled={game == Game(game.puzzle)} on.click={play.start_over()}>
         <Icon name={icons.rotate_ccw}/>"Restart"
       </button>
     </div>
-    if session.sign_down is not none { <PutBackButton/> }
+    if loading.sign_down is not none { <PutBackButton/> }
   </section>
 }
 

@@ -6,8 +6,8 @@ import ../rules/marking { with_orders_marked }
 import ../rules/outlook
 import ../rules/wording
 import ../rules/worksheet { Worksheet }
-import ../session
 import ../session/panels
+import ../session/play
 import ../session/selection
 import ../session/trials
 
@@ -74,7 +74,7 @@ pub view Orders(game: Game) {
 
 // The button is off once it's been used, so it can't keep the focus.
 fn mark_these() {
-  session.mark_orders()
+  play.mark_orders()
   Window.focus("orders")
 }
 
@@ -102,7 +102,7 @@ view Order(game: Game, street: Street, order: List<Int>) {
       class="ghost cross"
       aria-label={if @is_crossed { "Restore {@name}" } else { "Cross out {@name}" }}
       disabled={game.is_won()}
-      on.click={session.set_crossed(@crossing, not @is_crossed)}
+      on.click={play.set_crossed(@crossing, not @is_crossed)}
     >
       <Icon name={if @is_crossed { icons.undo_2 } else { icons.x }}/>
     </button>

@@ -2,14 +2,16 @@
 // confirm.
 import icons { Icon }
 import ../rules/levels { Level }
-import ../session
+import ../session/address
+import ../session/loading
+import ../session/saving
 
 pub view Picker() {
-  live id = session.puzzle_id
+  live id = loading.puzzle_id
 
   <div class="segmented" role="group" aria-label="Level">
     for level in Level.all {
-      <button aria-pressed={level == @id.level} on.click={session.open_level(level)}>
+      <button aria-pressed={level == @id.level} on.click={open_level(level)}>
         "{level.title} "<small class="muted">"{level.size}×{level.size}"</small>
       </button>
     }
@@ -21,13 +23,18 @@ pub view Picker() {
   </div>
 }
 
+// A level opens where it was left.
+fn open_level(level: Level) {
+  if level != loading.puzzle_id.level { address.open(saving.latest_at(level)) }
+}
+
 view Step(by: i8, children: view(), ...button) {
-  live target = session.puzzle_id.stepped(by)
+  live target = loading.puzzle_id.stepped(by)
 
   <button
     class="ghost icon"
     disabled={@target is none}
-    on.click={session.open(@target else return)}
+    on.click={address.open(@target else return)}
     ...
   >
     children()
