@@ -2,7 +2,7 @@
 import json { Json }
 import ./grid { Chart, CitySize, Spot, Street, are_in_line }
 import ./puzzle { Puzzle }
-import ./rules { City, solves }
+import ./rules { City, differ_in_line, solves }
 
 // A firm mark is the player's answer. Pencil marks are the values that they're still weighing.
 pub type Mark = blank | pencil(List<Int>) | firm(Int)
@@ -236,7 +236,7 @@ pub spec fn Game.allows(self, spot: Spot, value: Int) -> Bool {
   }
 }
 
-pub fn Game.options_at(self, spot: Spot) -> List<Int> {
+fn Game.options_at(self, spot: Spot) -> List<Int> {
   require spot.is_in(@size())
   claim every value: Int { result.has(value) == @allows(spot, value) }
   claim grid.is_ascending(result)
@@ -247,6 +247,11 @@ pub fn Game.options_at(self, spot: Spot) -> List<Int> {
   options.filter(value => not @is_used(spot, value))
 }
 
+// The values that the marks allow at each spot.
+pub fn Game.options(self) -> Chart<List<Int>> {
+  Chart.filled_by(@size(), spot => @options_at(spot))
+}
+
 // The spots that have no firm mark yet.
 pub fn Game.open_spots(self) -> List<Spot> {
   claim every spot: Spot {
@@ -254,4 +259,34 @@ pub fn Game.open_spots(self) -> List<Spot> {
   }
 
   grid.spots(@size()).filter(spot => @marks.at(spot).value() is none)
+}
+
+// A spot is wrong if it has marks, and they leave out the answer.
+pub spec fn Game.is_wrong(self, spot: Spot) -> Bool {
+  @marks.at(spot) != :blank and not @marks.at(spot).has(@puzzle.answer.at(spot))
+}
+
+pub spec fn Game.has_no_mistake(self) -> Bool {
+  every spot: Spot {
+    if spot.is_in(@size()) { not @is_wrong(spot) }
+  }
+}
+
+pub spec fn Game.is_right_order_crossed(self, street: Street) -> Bool {
+  street.is_in(@size())
+    and @crossings.has(Crossing { street, order: @puzzle.answer.roofs_on(street) })
+}
+
+pub proof fn right_marks_allow_the_answer(game: Game, spot: Spot) {
+  require spot.is_in(game.size()) and game.has_no_mistake()
+  claim game.allows(spot, game.puzzle.answer.at(spot))
+
+  // The answer repeats no height, so no right mark has used this spot's.
+  prove every other: Spot {
+    if other.is_in(game.size()) and other != spot and are_in_line(spot, other) {
+      game.puzzle.answer.at(other) != game.puzzle.answer.at(spot)
+    }
+  } by {
+    differ_in_line(game.puzzle.answer, game.puzzle.clues, spot, other)
+  }
 }

@@ -1,7 +1,7 @@
 // Finds the simplest next step from a player's marks. Only the search for mistakes sees the answer.
-import ./game { Crossing, Game, Mark }
-import ./grid { Chart, Spot, Street, are_in_line }
-import ./rules { differ_in_line, holds_each_height_once }
+import ./game { Crossing, Game, Mark, right_marks_allow_the_answer }
+import ./grid { Spot, Street }
+import ./rules { holds_each_height_once }
 import ./solver { Knowledge, admits }
 import ./survey { Options }
 import ./wording { listed }
@@ -15,21 +15,6 @@ pub data Hint {
   restored: Crossing? = none,
 } where marks.is_empty() == (restored is not none)
 
-pub spec fn is_wrong(game: Game, spot: Spot) -> Bool {
-  game.marks.at(spot) != :blank and not game.marks.at(spot).has(game.puzzle.answer.at(spot))
-}
-
-pub spec fn has_no_mistake(game: Game) -> Bool {
-  every spot: Spot {
-    if spot.is_in(game.size()) { not is_wrong(game, spot) }
-  }
-}
-
-pub spec fn is_right_order_crossed(game: Game, street: Street) -> Bool {
-  street.is_in(game.size())
-    and game.crossings.has(Crossing { street, order: game.puzzle.answer.roofs_on(street) })
-}
-
 // A hint erases or restores only what's wrong, and never rules out the answer by its marks or by
 // its orders.
 spec fn Hint.is_true(self, game: Game) -> Bool {
@@ -37,11 +22,11 @@ spec fn Hint.is_true(self, game: Game) -> Bool {
   @street.is_in(game.size())
     and (@orders.is_empty() or @orders.has(answer.roofs_on(@street)))
     and (@restored is none
-      or (is_right_order_crossed(game, @street)
+      or (game.is_right_order_crossed(@street)
         and @restored == Crossing { street: @street, order: answer.roofs_on(@street) }))
     and every (spot, mark) in @marks {
       spot.is_in(game.size())
-        and if mark == :blank { is_wrong(game, spot) } else { mark.has(answer.at(spot)) }
+        and if mark == :blank { game.is_wrong(spot) } else { mark.has(answer.at(spot)) }
     }
 }
 
@@ -51,9 +36,9 @@ pub fn next_hint(game: Game) -> Hint? {
 
   // It restores an order just when the answer's is crossed out, unless a mark is wrong too.
   claim (result is some(hint) and hint.restored is not none)
-    == (has_no_mistake(game)
+    == (game.has_no_mistake()
       and not game.is_won()
-      and any street: Street { is_right_order_crossed(game, street) })
+      and any street: Street { game.is_right_order_crossed(street) })
 
   if mistake(game) is some(hint) { return hint }
   if wrong_crossing(game) is some(hint) { return hint }
@@ -61,7 +46,7 @@ pub fn next_hint(game: Game) -> Hint? {
 }
 
 fn deduction(game: Game) -> Hint? {
-  proved require has_no_mistake(game)
+  proved require game.has_no_mistake()
   claim if result is some(hint) { hint.is_true(game) and hint.restored is none }
 
   // Every step below starts from options that include the answer.
@@ -71,7 +56,7 @@ fn deduction(game: Game) -> Hint? {
     right_marks_allow_the_answer(game, spot)
   }
 
-  known = Chart.filled_by(game.size(), spot => game.options_at(spot))
+  known = game.options()
   if last_option(game, known) is some(hint) { return hint }
   if last_place(game, known) is some(hint) { return hint }
   studies = grid.streets(game.size()).filter_map(street => study(game, known, street))
@@ -81,7 +66,7 @@ fn deduction(game: Game) -> Hint? {
 
 fn mistake(game: Game) -> Hint? {
   claim if result is some(hint) { hint.is_true(game) and hint.restored is none }
-  claim (result is none) == has_no_mistake(game)
+  claim (result is none) == game.has_no_mistake()
 
   spot = try grid.spots(game.size()).first_where(spot => {
     mark = game.marks.at(spot)
@@ -99,7 +84,7 @@ fn mistake(game: Game) -> Hint? {
 fn wrong_crossing(game: Game) -> Hint? {
   claim if result is some(hint) { hint.is_true(game) and hint.restored is not none }
   claim (result is none)
-    == (game.is_won() or every street: Street { not is_right_order_crossed(game, street) })
+    == (game.is_won() or every street: Street { not game.is_right_order_crossed(street) })
 
   if game.is_won() { return none }
   for street in grid.streets(game.size()) {
@@ -111,20 +96,6 @@ fn wrong_crossing(game: Game) -> Hint? {
   }
 
   none
-}
-
-pub proof fn right_marks_allow_the_answer(game: Game, spot: Spot) {
-  require spot.is_in(game.size()) and has_no_mistake(game)
-  claim game.allows(spot, game.puzzle.answer.at(spot))
-
-  // The answer repeats no height, so no right mark has used this spot's.
-  prove every other: Spot {
-    if other.is_in(game.size()) and other != spot and are_in_line(spot, other) {
-      game.puzzle.answer.at(other) != game.puzzle.answer.at(spot)
-    }
-  } by {
-    differ_in_line(game.puzzle.answer, game.puzzle.clues, spot, other)
-  }
 }
 
 fn last_option(game: Game, known: Knowledge) -> Hint? {

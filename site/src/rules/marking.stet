@@ -1,7 +1,6 @@
 // "Mark these", which copies what a street's uncrossed orders say on to the board.
-import ./game { Crossing, Game, Mark }
+import ./game { Crossing, Game, Mark, right_marks_allow_the_answer }
 import ./grid { Spot, Street }
-import ./hints { has_no_mistake, is_right_order_crossed, is_wrong, right_marks_allow_the_answer }
 import ./worksheet { Worksheet, depths_for, fits, fits_at_depth, fits_under }
 
 // The orders that are listed and aren't crossed out.
@@ -52,8 +51,8 @@ pub fn with_orders_marked(game: Game, street: Street) -> Game {
   }
 
   // It never rules out the answer, unless the player already has.
-  claim if has_no_mistake(game) and not is_right_order_crossed(game, street) {
-    has_no_mistake(result)
+  claim if game.has_no_mistake() and not game.is_right_order_crossed(street) {
+    result.has_no_mistake()
   }
 
   orders = uncrossed(game, street)
@@ -71,8 +70,8 @@ pub fn with_orders_marked(game: Game, street: Street) -> Game {
 
   // Right marks allow the answer's own order and fog, so that order is among these.
   prove every spot in spots {
-    if has_no_mistake(game) and not is_right_order_crossed(game, street) {
-      not is_wrong(marked, spot)
+    if game.has_no_mistake() and not game.is_right_order_crossed(street) {
+      not marked.is_wrong(spot)
     }
   } by {
     the_answer_fits(game, street)
@@ -85,7 +84,7 @@ pub fn with_orders_marked(game: Game, street: Street) -> Game {
 }
 
 proof fn the_answer_fits(game: Game, street: Street) {
-  require street.is_in(game.size()) and has_no_mistake(game)
+  require street.is_in(game.size()) and game.has_no_mistake()
   claim fits_under(
     game,
     street,

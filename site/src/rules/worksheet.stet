@@ -1,6 +1,6 @@
 // The orders that a street could stand in, taking the player's marks at their word.
 import ./game { Game }
-import ./grid { Chart, Street }
+import ./grid { Street }
 import ./outlook { End, look }
 import ./rules { has_no_repeats, shows }
 import ./solver
@@ -40,8 +40,7 @@ fn survey_of(game: Game, street: Street) -> Survey {
     }
   }
 
-  known = Chart.filled_by(game.size(), spot => game.options_at(spot))
-  solver.survey_of(known, game.puzzle.clues, street)
+  solver.survey_of(game.options(), game.puzzle.clues, street)
 }
 
 // Just the orders that fit, once each and in numerical order.
