@@ -154,7 +154,7 @@ fn study(game: Game, known: Knowledge, street: Street) -> Hint? {
 
     options = solver.options_in(after, street, spot) else continue
     if options == known.at(spot) { continue }
-    marks.push((spot, if options is [value] { :firm(value) } else { :pencil(options) }))
+    marks.push((spot, Mark.of(options, spot, game.size())))
     if spot is :fog(row) {
       place = if street is :avenue(_) { " on {street.crossing(row).short_title()}" } else { "" }
       depths.push(listed(options, "or") + place)

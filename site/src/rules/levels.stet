@@ -12,6 +12,10 @@ pub table Level | title: Str | size: CitySize | patience: Int | sign_count: Int 
   soup          | "Pea soup" | 6              | 12            | 6
 }
 
+// The generator leaves no sign that a level's own patience can spare, so a sign can only come down
+// with more. It gets Murk's, which is the most that any level asks of a player.
+const patience_with_sign_down = Level.murk.patience
+
 pub const last_number = 9999
 
 pub type Number = Int where 1 <= it <= last_number
@@ -48,7 +52,7 @@ pub fn PuzzleId.puzzle_from(self, ordinary: Puzzle) -> Puzzle? {
 
   lot = @sign_down else return ordinary
   if not @level.lets_signs_down() { return none }
-  ordinary.without_sign(lot.spot(), Level.murk.patience)
+  ordinary.without_sign(lot.spot(), patience_with_sign_down)
 }
 
 pub fn PuzzleId.title(self) -> Text { "{@level.title} No. {@number}" }

@@ -101,11 +101,6 @@ pub fn survey_of(known: Knowledge, clues: Clues, street: Street) -> Survey {
 
 // What a street's survey says of a spot, or none if the spot isn't on that street.
 pub fn options_in(found: Survey, street: Street, spot: Spot) -> Options? {
-  match (street, spot) {
-    (:boulevard(own), :roof(row, column)) if row == own => found.heights[column]
-    (:boulevard(own), :fog(row)) if row == own => found.fogs[0]
-    (:avenue(own), :roof(row, column)) if column == own => found.heights[row]
-    (:avenue(_), :fog(row)) => found.fogs[row]
-    else => none
-  }
+  at = try street.place_of(spot)
+  if spot is :roof(_, _) { found.heights[at] } else { found.fogs[at] }
 }

@@ -49,6 +49,8 @@ fn orders_on(game: Game, street: Street) -> List<List<Int>> {
   claim every heights: List<Int> { result.has(heights) == fits(game, street, heights) }
   claim is_in_order(result)
 
+  // `Survey.orders` only promises to miss none, since it tries each end's count by itself against a
+  // range of fog. One fog that gives both counts is what proves that an order really fits.
   found = survey_of(game, street)
   found.orders().filter(order => found.least_fog(order) is not none)
 }
