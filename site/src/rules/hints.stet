@@ -3,7 +3,6 @@ import ./game { Crossing, Game, Mark, right_marks_allow_the_answer }
 import ./grid { Spot, Street }
 import ./rules { holds_each_height_once }
 import ./solver { Knowledge, admits }
-import ./survey { Options }
 import ./wording { listed }
 import ./outlook
 

@@ -1,8 +1,9 @@
 // Deduction over a whole city. It studies one street at a time, as a person would, and never
 // guesses.
+import ./arranging { Options }
 import ./grid { Chart, Spot, Street }
 import ./rules { City, Clues, solves }
-import ./survey { Options, Survey }
+import ./survey { Survey }
 
 // The values that each spot may still have.
 pub type Knowledge = Chart<Options>

@@ -1,10 +1,12 @@
 // The orders that a street could stand in, taking the player's marks at their word.
+import ./arranging { is_in_order, is_no_later }
+import ./fog_search { least_fog }
 import ./game { Game }
 import ./grid { Street }
 import ./outlook { End, look }
 import ./rules { has_no_repeats, shows }
 import ./solver
-import ./survey { Survey, is_in_order, is_no_later }
+import ./survey { Survey }
 
 pub const most_listed = 12
 
@@ -52,7 +54,7 @@ fn orders_on(game: Game, street: Street) -> List<List<Int>> {
   // `Survey.orders` only promises to miss none, since it tries each end's count by itself against a
   // range of fog. One fog that gives both counts is what proves that an order really fits.
   found = survey_of(game, street)
-  found.orders().filter(order => found.least_fog(order) is not none)
+  found.orders().filter(order => least_fog(found, order) is not none)
 }
 
 pub data Worksheet { count: Int, listed: List<List<Int>> }
@@ -78,7 +80,7 @@ pub fn depths_for(game: Game, street: Street, order: [Int], at: Int) -> List<Int
   }
 
   found = survey_of(game, street)
-  found.fogs[at].filter(depth => found.supposing(at, depth).least_fog(order) is not none)
+  found.fogs[at].filter(depth => least_fog(found.supposing(at, depth), order) is not none)
 }
 
 // An order that's being tried. Its game is a copy to look at, with the order and its fog made firm.
@@ -103,7 +105,7 @@ pub fn trial_of(game: Game, street: Street, order: [Int]) -> Trial? {
       and every end: End { look(trial.game, street, end).verdict == :met }
   }
 
-  fogs = try survey_of(game, street).least_fog(order)
+  fogs = try least_fog(survey_of(game, street), order)
   shown = with_street(game, street, order, fogs)
   prove shown.city().roofs_on(street) == order and shown.city().fogs_on(street) == fogs
   Trial { order, fogs, game: shown }
