@@ -1,7 +1,7 @@
 // Draws the board, on which each boulevard is a small skyline.
 import browser
 import ../rules/grid { Spot, Street }
-import ../rules/outlook { End }
+import ../rules/outlook { End, look }
 import ./layout { Area, above_road, spot_area }
 import ./paint { Pen }
 import ./scene { Scene }
@@ -77,7 +77,7 @@ fn draw_boulevard(pen: Pen, scene: Scene, row: Int) {
   }
 
   for air in [street_air, gauge] {
-    weather.fog_bank(pen, air, scene.levels.at(:fog(row)), storey, scene.drift + 9.0 * F64(row))
+    weather.fog_bank(pen, air, scene.storeys.at(:fog(row)), storey, scene.drift + 9.0 * F64(row))
   }
 }
 
@@ -89,7 +89,7 @@ fn gauge_area(row: Int, size: Int) -> Area {
 fn walls_of(scene: Scene, spot: Spot) -> Area {
   size = scene.game.size()
   lot = above_road(spot_area(spot, size))
-  lot.standing(lot.width * 0.44, scene.levels.at(spot) * layout.storey_height(size))
+  lot.standing(lot.width * 0.44, scene.storeys.at(spot) * layout.storey_height(size))
 }
 
 fn draw_mark(pen: Pen, scene: Scene, spot: Spot) {
@@ -161,11 +161,11 @@ fn draw_name(pen: Pen, scene: Scene, street: Street) {
 fn draw_count(pen: Pen, scene: Scene, street: Street, end: End) {
   area = layout.count_area(street, end, scene.game.size())
   (x, y) = (area.middle_x(), area.middle_y())
-  seen = outlook.look(scene.game, street, end)
+  outlook = look(scene.game, street, end)
   badge = Area { x: x - 19.0, y: y - 19.0, width: 38.0, height: 38.0 }
 
   // A missed count is square, so that it doesn't differ by its color alone.
-  match seen.verdict {
+  match outlook.verdict {
     :open => paint.fill(pen, badge, "#434f9a", radius: 19.0)
     :met => paint.fill(pen, badge, paint.right, radius: 19.0)
     :missed => paint.fill(pen, badge, paint.wrong, radius: 4.0)
@@ -173,10 +173,10 @@ fn draw_count(pen: Pen, scene: Scene, street: Street, end: End) {
 
   paint.write(
     pen,
-    "{seen.wanted}",
+    "{outlook.wanted}",
     x,
     y,
     24.0,
-    if seen.verdict == :open { paint.paper } else { paint.ink },
+    if outlook.verdict == :open { paint.paper } else { paint.ink },
   )
 }

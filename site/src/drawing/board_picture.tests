@@ -102,7 +102,7 @@ test "each firm depth is drawn on its gauge, with fog that deep along its boulev
     (x, y) = board.under(Spot.fog(depth).title())
     expect board.digits(Line { x, y: y - 6.0, size: 25.0, width: 22.0 }) == ["{depth}"]
 
-    // The fog covers a roof that's level with it, but not the next one up.
+    // The fog covers a roof that's just as high, but not the next one up.
     surface = y + ground - F64(depth) * storey
     for air in [604.0, x + 23.0] {
       expect depth == 0 or board.color(air, surface + 0.1 * storey) == "fog"

@@ -1,7 +1,7 @@
 // Draws the selected street as the player has marked it, and what's seen from each of its ends.
 import browser
 import ../rules/grid { Spot, Street }
-import ../rules/outlook { End, Outlook }
+import ../rules/outlook { End, Outlook, look, side_name }
 import ./layout { Area }
 import ./paint { Pen }
 import ./scene { Scene }
@@ -14,9 +14,9 @@ pub fn draw(pen: Pen, scene: Scene) {
   for at in 0..scene.game.size() { draw_lot(pen, scene, street, at) }
   draw_fog(pen, scene, street)
   for end in End.all {
-    vista = outlook.look(scene.game, street, end)
-    draw_beams(pen, scene, street, end, vista)
-    draw_window(pen, scene, street, end, vista)
+    outlook = look(scene.game, street, end)
+    draw_beams(pen, scene, street, end, outlook)
+    draw_window(pen, scene, street, end, outlook)
   }
 }
 
@@ -31,7 +31,7 @@ fn draw_sky(pen: Pen, scene: Scene) {
 }
 
 fn walls_of(scene: Scene, street: Street, at: Int) -> Area {
-  street_layout.walls(at, scene.game.size(), scene.levels.at(street.roof(at)))
+  street_layout.walls(at, scene.game.size(), scene.storeys.at(street.roof(at)))
 }
 
 fn draw_lot(pen: Pen, scene: Scene, street: Street, at: Int) {
@@ -55,7 +55,7 @@ fn draw_lot(pen: Pen, scene: Scene, street: Street, at: Int) {
     19.0,
     color,
   )
-  draw_caption(pen, street.crossing(at).short_title(), walls)
+  draw_caption(pen, street.cross_street(at).short_title(), walls)
 }
 
 // Each height that's penciled in is a faint building.
@@ -79,14 +79,14 @@ fn draw_fog(pen: Pen, scene: Scene, street: Street) {
       weather.wisps(pen, air.standing(air.width, 150.0), scene.drift, row)
     }
 
-    weather.fog_bank(pen, air, scene.levels.at(:fog(row)), storey_height(size), scene.drift)
+    weather.fog_bank(pen, air, scene.storeys.at(:fog(row)), storey_height(size), scene.drift)
   }
 }
 
 // A beam runs from one end of the street to each roof that counts from there.
-fn draw_beams(pen: Pen, scene: Scene, street: Street, end: End, vista: Outlook) {
+fn draw_beams(pen: Pen, scene: Scene, street: Street, end: End, outlook: Outlook) {
   storey = storey_height(scene.game.size())
-  for at in vista.seen {
+  for at in outlook.seen {
     walls = walls_of(scene, street, at)
     (from, to) = if end == :start {
       (side.x - 6.0, walls.x)
@@ -103,18 +103,18 @@ fn draw_beams(pen: Pen, scene: Scene, street: Street, end: End, vista: Outlook) 
 }
 
 // Seen head on, each roof that counts shows above the one before it.
-fn draw_window(pen: Pen, scene: Scene, street: Street, end: End, vista: Outlook) {
+fn draw_window(pen: Pen, scene: Scene, street: Street, end: End, outlook: Outlook) {
   pane = street_layout.window(end)
   storey = storey_height(scene.game.size())
   weather.sky(pen, pane, scene.dawn)
-  for rank, at in reverse vista.seen {
+  for rank, at in reverse outlook.seen {
     walls = pane.standing(62.0 - 7.0 * F64(rank), walls_of(scene, street, at).height)
     paint.building(pen, walls, scene.game.marks.at(street.roof(at)).value() else 0, storey, at)
   }
 
-  nearest = vista.seen.first() else (if end == :start { 0 } else { scene.game.size() - 1 })
-  weather.fog_bank(pen, pane, scene.levels.at(street.fog(nearest)), storey, scene.drift)
-  color = match vista.verdict {
+  nearest = outlook.seen.first() else (if end == :start { 0 } else { scene.game.size() - 1 })
+  weather.fog_bank(pen, pane, scene.storeys.at(street.fog(nearest)), storey, scene.drift)
+  color = match outlook.verdict {
     :open => paint.paper
     :met => paint.right
     :missed => paint.wrong
@@ -122,11 +122,11 @@ fn draw_window(pen: Pen, scene: Scene, street: Street, end: End, vista: Outlook)
 
   paint.write(
     pen,
-    "{vista.seen.size} of {vista.wanted}",
+    "{outlook.seen.size} of {outlook.wanted}",
     pane.middle_x(),
     side.bottom() + 16.0,
     19.0,
     color,
   )
-  draw_caption(pen, "from {outlook.side_name(street, end)}", pane)
+  draw_caption(pen, "from {side_name(street, end)}", pane)
 }

@@ -8,7 +8,7 @@ with test_tabs
 
 // From one end: the heights of the roofs that count, the fog that the nearest of them stands in,
 // the edge number, and the verdict's color.
-data Vista { roofs: List<Int>, fog: Int, wanted: Int, color: Text }
+data Expected { roofs: List<Int>, fog: Int, wanted: Int, color: Text }
 
 // Marks along a street of a level's first puzzle. A height of 0 stands for a 3 and a 5 in pencil.
 data Sample {
@@ -16,7 +16,7 @@ data Sample {
   street: Street,
   heights: List<Int>,
   depths: List<Int>,
-  ends: List<Vista>,
+  ends: List<Expected>,
 }
 
 const samples: List<Sample> = [
@@ -26,8 +26,8 @@ const samples: List<Sample> = [
     heights: [1, 2, 4, 3],
     depths: [0, 0, 0, 0],
     ends: [
-      Vista { roofs: [1, 2, 4], fog: 0, wanted: 1, color: "wrong" },
-      Vista { roofs: [3, 4], fog: 0, wanted: 3, color: "wrong" },
+      Expected { roofs: [1, 2, 4], fog: 0, wanted: 1, color: "wrong" },
+      Expected { roofs: [3, 4], fog: 0, wanted: 3, color: "wrong" },
     ],
   },
   Sample {
@@ -36,8 +36,8 @@ const samples: List<Sample> = [
     heights: [1, 3, 5, 2, 4],
     depths: [0, 3, 1, 2, 2],
     ends: [
-      Vista { roofs: [1, 5], fog: 0, wanted: 1, color: "wrong" },
-      Vista { roofs: [4, 5], fog: 2, wanted: 2, color: "right" },
+      Expected { roofs: [1, 5], fog: 0, wanted: 1, color: "wrong" },
+      Expected { roofs: [4, 5], fog: 2, wanted: 2, color: "right" },
     ],
   },
   Sample {
@@ -46,8 +46,8 @@ const samples: List<Sample> = [
     heights: [1, 3, 4, 0, 6, 2],
     depths: [1, 1, 1, 1, 1, 1],
     ends: [
-      Vista { roofs: [3, 4, 6], fog: 1, wanted: 1, color: "paper" },
-      Vista { roofs: [2, 6], fog: 1, wanted: 4, color: "paper" },
+      Expected { roofs: [3, 4, 6], fog: 1, wanted: 1, color: "paper" },
+      Expected { roofs: [2, 6], fog: 1, wanted: 4, color: "paper" },
     ],
   },
   Sample {
@@ -56,8 +56,8 @@ const samples: List<Sample> = [
     heights: [3, 1, 2, 4, 6, 5],
     depths: [4, 0, 1, 2, 1, 3],
     ends: [
-      Vista { roofs: [4, 6], fog: 2, wanted: 1, color: "wrong" },
-      Vista { roofs: [5, 6], fog: 3, wanted: 2, color: "right" },
+      Expected { roofs: [4, 6], fog: 2, wanted: 1, color: "wrong" },
+      Expected { roofs: [5, 6], fog: 3, wanted: 2, color: "right" },
     ],
   },
 ]
@@ -74,7 +74,7 @@ fn open_street(sample: Sample) -> Picture {
     if height == 0 { :pencil([3, 5]) } else { :firm(height) }
   })
 
-  tab.click("{sample.street.title()} from the {outlook.side_name(sample.street, :start)}")
+  tab.click("{sample.street.title()} from the {side_name(sample.street, :start)}")
   wait(400ms)
   Picture.of_street(tab)
 }
@@ -89,15 +89,16 @@ test "each end says how many roofs are seen and then how many are wanted, with a
   sample = samples[each(0..samples.size)]
   picture = open_street(sample)
   sides = if sample.street is :avenue(_) { ["n", "s"] } else { ["w", "e"] }
-  for end, vista in sample.ends {
+  for end, expected in sample.ends {
     (x, beams_x) = [(39.0, 86.0), (481.0, 434.0)][end]
     words = picture.digits(Line { x, y: 270.0, size: 19.0, width: 64.0 })
-    expect words.size == 3 and (words[0], words[2]) == ("{vista.roofs.size}", "{vista.wanted}")
-    expect List.filled_by(20, at => picture.color(x - 10.0 + F64(at), 272.0)).has(vista.color)
+    expect words.size == 3
+      and (words[0], words[2]) == ("{expected.roofs.size}", "{expected.wanted}")
+    expect List.filled_by(20, at => picture.color(x - 10.0 + F64(at), 272.0)).has(expected.color)
     expect picture.letters(Line { x, y: 291.0, size: 12.5, width: 74.0 })[1] == sides[end]
     beams = sample.all_heights()
       .filter(it => picture.color(beams_x, sample.y_at(F64(it) - 0.3)) == "lamp")
-    expect beams == vista.roofs
+    expect beams == expected.roofs
   }
 }
 
@@ -105,14 +106,14 @@ test "each end's window has the roofs that count, one above another, in the near
   set_time_limit(240s)
   sample = samples[each(0..samples.size)]
   picture = open_street(sample)
-  for end, vista in sample.ends {
+  for end, expected in sample.ends {
     middle = [39.0, 481.0][end]
     for storey in sample.all_heights() {
       y = sample.y_at(F64(storey) - 0.17)
-      if storey <= vista.fog {
+      if storey <= expected.fog {
         expect picture.color(middle + 35.0, y) != "night"
       } else {
-        nearest = vista.roofs.first_where(it => it >= storey) else panic("the tallest is seen")
+        nearest = expected.roofs.first_where(it => it >= storey) else panic("the tallest is seen")
         expect picture.color(middle + 35.0, y) == "night"
         expect picture.color(middle, y) == "wall {nearest}"
       }

@@ -48,11 +48,11 @@ pub fn heavens(pen: Pen, area: Area, dawn: F64, drift: F64) {
   paint.disc(pen, moon_x, sun_y, 15.0, "rgb(255 243 205 / {dawn})")
 }
 
-// A bank of fog that's `level` storeys deep. It laps a little over the roofs that it hides.
-pub fn fog_bank(pen: Pen, air: Area, level: F64, storey: F64, drift: F64) {
-  if level <= 0.0 { return }
-  swell = storey * min(level, 1.0)
-  body = air.standing(air.width, level * storey)
+// A bank of fog that's `depth` storeys deep. It laps a little over the roofs that it hides.
+pub fn fog_bank(pen: Pen, air: Area, depth: F64, storey: F64, drift: F64) {
+  if depth <= 0.0 { return }
+  swell = storey * min(depth, 1.0)
+  body = air.standing(air.width, depth * storey)
   shade = pen.create_linear_gradient(0, body.y - swell * 0.55, 0, air.bottom())
   shade.add_color_stop(0, mist(0.0))
   shade.add_color_stop(swell * 0.5 / (body.height + swell * 0.55), mist(0.42))

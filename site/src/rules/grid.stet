@@ -1,5 +1,5 @@
 // The shape of a city. Its rows are boulevards and its columns are avenues. There's a building at
-// each crossing, and a bank of fog along each boulevard.
+// each corner, and a bank of fog along each boulevard.
 import json { Json }
 
 pub const max_size = 6
@@ -121,7 +121,7 @@ pub fn Street.place_of(self, spot: Spot) -> Int? {
   }
 }
 
-pub fn Street.crossing(self, at: Int) -> Street {
+pub fn Street.cross_street(self, at: Int) -> Street {
   if self is :boulevard(_) { :avenue(at) } else { :boulevard(at) }
 }
 

@@ -155,7 +155,7 @@ fn study(game: Game, known: Knowledge, street: Street) -> Hint? {
     if options == known.at(spot) { continue }
     marks.push((spot, Mark.of(options, spot, game.size())))
     if spot is :fog(row) {
-      place = if street is :avenue(_) { " on {street.crossing(row).short_title()}" } else { "" }
+      place = if street is :avenue(_) { " on {street.cross_street(row).short_title()}" } else { "" }
       depths.push(listed(options, "or") + place)
     }
   }

@@ -57,7 +57,7 @@ pub fn PuzzleId.puzzle_from(self, ordinary: Puzzle) -> Puzzle? {
 
 pub fn PuzzleId.title(self) -> Text { "{@level.title} No. {@number}" }
 
-pub fn PuzzleId.stepped(self, by: i8) -> PuzzleId? {
+pub fn PuzzleId.offset(self, by: i8) -> PuzzleId? {
   PuzzleId { level: @level, number: try Number.of(@number + by) }
 }
 

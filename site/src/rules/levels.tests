@@ -62,7 +62,7 @@ test "any other ending names no puzzle" {
 
 test "the puzzles on either side of one with a sign down are ordinary" {
   id = PuzzleId { level: :mist, number: 13, sign_down: Lot { row: 3, column: 1 } }
-  expect id.stepped(-1)?.code() == "mist-12" and id.stepped(1)?.code() == "mist-14"
+  expect id.offset(-1)?.code() == "mist-12" and id.offset(1)?.code() == "mist-14"
 }
 
 // Takes down the sign at each lot in turn, and returns the puzzles that are offered.

@@ -35,14 +35,14 @@ spec fn depth_mark(game: Game, street: Street, at: Int) -> Mark {
 }
 
 // Without a firm mark, a lot is empty and the air is clear.
-spec fn level(mark: Mark) -> Int {
+spec fn firm_number(mark: Mark) -> Int {
   if mark is :firm(value) { value } else { 0 }
 }
 
 spec fn is_in_view(game: Game, street: Street, end: End, at: Int) -> Bool {
-  height = level(height_mark(game, street, at))
-  height > level(depth_mark(game, street, at)) and every other in 0..game.size() {
-    if is_nearer(end, other, at) { height > level(height_mark(game, street, other)) }
+  height = firm_number(height_mark(game, street, at))
+  height > firm_number(depth_mark(game, street, at)) and every other in 0..game.size() {
+    if is_nearer(end, other, at) { height > firm_number(height_mark(game, street, other)) }
   }
 }
 

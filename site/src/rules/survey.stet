@@ -9,7 +9,7 @@ import ./rules { Counts, has_no_repeats, shows }
 pub data Survey {
   heights: List<Options>,
   fogs: List<Options>,
-  is_one_bank: Bool,  // A boulevard lies in one bank of fog, but an avenue crosses them all.
+  is_one_bank: Bool,  // A boulevard lies in one bank of fog, but an avenue runs through them all.
   counts: Counts,
 } where heights.size == fogs.size and fogs.size > 0
 

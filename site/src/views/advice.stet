@@ -30,7 +30,7 @@ pub view Advice(game: Game) {
       <button on.click={if hinting.shown is none { hinting.ask() } else { hinting.accept() }}>
         <Icon name={icons.lightbulb}/>{hint_label(hinting.shown)}
       </button>
-    } else if loading.puzzle_id.stepped(1) is some(next) {
+    } else if loading.puzzle_id.offset(1) is some(next) {
       <button on.click={address.open(next)}>
         "Play {next.title()}"<Icon name={icons.arrow_right}/>
       </button>

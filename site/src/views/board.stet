@@ -5,7 +5,7 @@ import ../drawing/board_picture
 import ../drawing/layout { Area }
 import ../rules/game { Game }
 import ../rules/grid { Spot, Street }
-import ../rules/outlook { End }
+import ../rules/outlook { End, look, side_name }
 import ../rules/wording
 import ../session/selection { spot_id }
 import ./stage
@@ -32,7 +32,7 @@ pub view Board(game: Game) {
       for end in End.all {
         <Target
           area={layout.count_area(street, end, game.size())}
-          aria-label="{street.title()} from the {outlook.side_name(street, end)}"
+          aria-label="{street.title()} from the {side_name(street, end)}"
           aria-description={describe_count(game, street, end)}
           tabindex="-1"
           on.click={selection.turn_to(street)}
@@ -66,6 +66,6 @@ fn describe_spot(game: Game, spot: Spot) -> Text {
 }
 
 fn describe_count(game: Game, street: Street, end: End) -> Text {
-  seen = outlook.look(game, street, end)
-  "count {seen.wanted}, {seen.verdict.name}"
+  outlook = look(game, street, end)
+  "count {outlook.wanted}, {outlook.verdict.name}"
 }

@@ -8,7 +8,7 @@ import ../drawing/street_picture
 import ../keyboard
 import ../rules/cursor { Cursor }
 import ../rules/lesson
-import ../rules/outlook { End }
+import ../rules/outlook { End, look }
 import ../rules/worksheet
 import ./stage
 
@@ -87,7 +87,7 @@ view AboutOrders() {
 view Practice() {
   var depth = 0
   live game = lesson.game(@depth)
-  live counts = End.all.map(end => outlook.look(@game, lesson.street, end))
+  live outlooks = End.all.map(end => look(@game, lesson.street, end))
 
   <div class="practice">
     <canvas
@@ -106,8 +106,8 @@ view Practice() {
       <input type="range" aria-label="Depth of the fog" min="0" max="4" value={edit @depth}/>
     </label>
     <p role="status">
-      "At depth {@depth}, it's {@counts[0].seen.size} from the west and {@counts[1].seen.size} from the east."
-      if @counts.all(count => count.verdict == :met) { <strong>" That's it!"</strong> }
+      "At depth {@depth}, it's {@outlooks[0].seen.size} from the west and {@outlooks[1].seen.size} from the east."
+      if @outlooks.all(outlook => outlook.verdict == :met) { <strong>" That's it!"</strong> }
     </p>
   </div>
 }

@@ -17,9 +17,9 @@ pub view Picker() {
     }
   </div>
   <div class="stepper" role="group" aria-label="Puzzle">
-    <Step by={-1} aria-label="Previous puzzle"><Icon name={icons.chevron_left}/></Step>
+    <Arrow by={-1} aria-label="Previous puzzle"><Icon name={icons.chevron_left}/></Arrow>
     <span>"No. {@id.number}"</span>
-    <Step by={1} aria-label="Next puzzle"><Icon name={icons.chevron_right}/></Step>
+    <Arrow by={1} aria-label="Next puzzle"><Icon name={icons.chevron_right}/></Arrow>
   </div>
 }
 
@@ -28,8 +28,8 @@ fn open_level(level: Level) {
   if level != loading.puzzle_id.level { address.open(saving.latest_at(level)) }
 }
 
-view Step(by: i8, children: view(), ...button) {
-  live target = loading.puzzle_id.stepped(by)
+view Arrow(by: i8, children: view(), ...button) {
+  live target = loading.puzzle_id.offset(by)
 
   <button
     class="ghost icon"

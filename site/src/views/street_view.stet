@@ -16,13 +16,13 @@ import ./stage
 
 pub view StreetView(game: Game, has_grips: Bool) {
   live street = selection.cursor.street()
-  live crossing = selection.cursor.cross_street()
+  live cross_street = selection.cursor.cross_street()
 
   <section class="panel street" class.trying={trials.shown is not none} aria-label="Street view">
     <header>
       <h2>{@street.title()}</h2>
-      <button class="ghost small turn" on.click={selection.turn_to(@crossing)}>
-        <Icon name={icons.corner_down_right}/>"Turn to {@crossing.short_title()}"
+      <button class="ghost small turn" on.click={selection.turn_to(@cross_street)}>
+        <Icon name={icons.corner_down_right}/>"Turn to {@cross_street.short_title()}"
       </button>
       if trials.shown is not none {
         <button
@@ -102,7 +102,7 @@ fn describe_trial(trial: Trial, street: Street) -> Text {
 
 fn describe(game: Game, street: Street, end: End, source_shows: Str) -> Text {
   heights = game.city().roofs_on(street)
-  seen = outlook.look(game, street, end).seen.map(at => heights[at])
-  roofs = if seen.is_empty() { "no roofs" } else { "the " + wording.listed(seen, "and") }
+  in_view = outlook.look(game, street, end).seen.map(at => heights[at])
+  roofs = if in_view.is_empty() { "no roofs" } else { "the " + wording.listed(in_view, "and") }
   "From the {outlook.side_name(street, end)}, {source_shows} {roofs}."
 }

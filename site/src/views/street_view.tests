@@ -91,7 +91,7 @@ test "the view follows a drag of the fog, which is one step when it's let go" {
   expect described(tab, "Fog on Birch") == "unmarked" and tab.is_disabled("Undo")
 }
 
-test "in a city of six, fog can be dragged to the level of each roof but the tallest" {
+test "in a city of six, fog can be dragged as high as each roof but the tallest" {
   set_time_limit(120s)
   tab = open_game(address: "/?puzzle=soup-1")
   tab.hover(css(".grip"))
