@@ -137,9 +137,18 @@ fn last_place(game: Game, known: Knowledge) -> Hint? {
   none
 }
 
+spec fn is_in_range(known: Knowledge) -> Bool {
+  every spot: Spot {
+    if spot.is_in(known.size()) {
+      every value in known.at(spot) { spot.can_hold(value, known.size()) }
+    }
+  }
+}
+
 // What a street's counts add to what's known, if anything.
 fn study(game: Game, known: Knowledge, street: Street) -> Hint? {
   proved require admits(known, game.puzzle.answer) and street.is_in(game.size())
+  proved require is_in_range(known)
   claim if result is some(hint) { hint.is_true(game) and hint.restored is none }
 
   before = solver.survey_of(known, game.puzzle.clues, street)
@@ -153,6 +162,10 @@ fn study(game: Game, known: Knowledge, street: Street) -> Hint? {
 
     options = solver.options_in(after, street, spot) else continue
     if options == known.at(spot) { continue }
+
+    // What's left includes the answer, and was among the options before, so it makes a mark.
+    prove options.has(game.puzzle.answer.at(spot))
+    prove every value in options { known.at(spot).has(value) }
     marks.push((spot, Mark.of(options, spot, game.size())))
     if spot is :fog(row) {
       place = if street is :avenue(_) { " on {street.cross_street(row).short_title()}" } else { "" }
