@@ -94,6 +94,17 @@ main {
   background: var(--panel);
 }
 
+.gold-edged {
+  border: 1px solid rgb(255 212 121 / 0.5);
+  background: none;
+  color: var(--lamp);
+}
+
+.gold-edged:enabled:hover {
+  background: var(--lamp);
+  color: var(--night);
+}
+
 .loading {
   display: grid;
   place-content: center;

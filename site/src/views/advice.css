@@ -42,14 +42,8 @@ li {
   font-weight: 600;
 }
 
-button {
-  min-height: 2.4rem;
-  border: 1px solid rgb(255 212 121 / 0.5);
-  background: none;
-  color: var(--lamp);
-}
+button { min-height: 2.4rem; }
 
-button:hover,
 .won button {
   background: var(--lamp);
   color: var(--night);

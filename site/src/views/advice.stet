@@ -27,11 +27,14 @@ pub view Advice(game: Game) {
       }
     </div>
     if not game.is_won() {
-      <button on.click={if hinting.shown is none { hinting.ask() } else { hinting.accept() }}>
+      <button
+        class="gold-edged"
+        on.click={if hinting.shown is none { hinting.ask() } else { hinting.accept() }}
+      >
         <Icon name={icons.lightbulb}/>{hint_label(hinting.shown)}
       </button>
     } else if loading.puzzle_id.offset(1) is some(next) {
-      <button on.click={address.open(next)}>
+      <button class="gold-edged" on.click={address.open(next)}>
         "Play {next.title()}"<Icon name={icons.arrow_right}/>
       </button>
     }

@@ -85,17 +85,7 @@ small {
   font-size: 0.75rem;
 }
 
-.mark-these {
-  min-height: 2.4rem;
-  border: 1px solid rgb(255 212 121 / 0.5);
-  background: none;
-  color: var(--lamp);
-}
-
-.mark-these:enabled:hover {
-  background: var(--lamp);
-  color: var(--night);
-}
+.mark-these { min-height: 2.4rem; }
 
 .orders-button {
   flex: none;

@@ -66,7 +66,7 @@ pub view Orders(game: Game) {
         <Order game={game} street={@street} order={order}/>
       }
     </ul>
-    <button class="mark-these" disabled={not @can_mark} on.click={mark_these()}>
+    <button class="gold-edged mark-these" disabled={not @can_mark} on.click={mark_these()}>
       "Mark these"
     </button>
   </section>

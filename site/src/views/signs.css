@@ -14,18 +14,10 @@
   height: auto;
   margin-left: 18px;
   padding: 0 0.3rem;
-  border: 1px solid rgb(255 212 121 / 0.5);
-  background: none;
-  color: var(--lamp);
   font-size: 0.8rem;
   line-height: 1.2;
   white-space: normal;
   touch-action: manipulation;
-}
-
-.sign-button:enabled:hover {
-  background: var(--lamp);
-  color: var(--night);
 }
 
 @media (max-width: 760px), (max-height: 500px) {

@@ -15,7 +15,7 @@ pub view SignNotice() {
 // The keypad's prompt says which sign this is, or why it has to stay.
 pub view TakeDownButton(harder: PuzzleId, is_needed: Bool) {
   <button
-    class="sign-button"
+    class="gold-edged sign-button"
     aria-describedby="prompt"
     disabled={is_needed}
     on.click={move_sign(harder)}
@@ -25,7 +25,7 @@ pub view TakeDownButton(harder: PuzzleId, is_needed: Bool) {
 }
 
 pub view PutBackButton() {
-  <button class="sign-button" aria-describedby="sign-notice" on.click={put_sign_back()}>
+  <button class="gold-edged sign-button" aria-describedby="sign-notice" on.click={put_sign_back()}>
     "Put the sign back"
   </button>
 }
