@@ -1,241 +1,8 @@
+/* Each view's own rules are beside it, in src/views. */
 @import "stet/look";
+@import "./styles/theme.css";
+@import "./styles/page.css";
+@import "./styles/windows.css";
+@import "./styles/high_contrast.css";
 
 @palette { color: #5b6fd6 }
-
-:root {
-  --night: #0b1026;
-  --panel: #121938;
-  --raised: #232c5a;
-  --paper: #f3f5ff;
-  --dim: #a3add6;
-  --lamp: #ffd479;
-  --right: #6fe0ae;
-  --wrong: #ff8d98;
-  --radius: 10px;
-  --sign-width: 4.5rem;
-  --font-sans: "Avenir Next", "Segoe UI", Helvetica, Arial, sans-serif;
-  --font-heading: "Iowan Old Style", Palatino, Georgia, "Times New Roman", serif;
-
-  /* These are the shapes of the pictures, as src/drawing lays them out. */
-  --board-shape: 740 / 700;
-  --street-shape: 520 / 300;
-  --board-width: clamp(28rem, (100dvh - 6rem) * var(--board-shape), 58rem);
-}
-
-html,
-body,
-.page {
-  background: var(--night);
-  color: var(--paper);
-}
-
-.page {
-  max-width: calc(var(--board-width) * 1.64 + 3.25rem);
-  margin: 0 auto;
-  padding: 0 1rem 1rem;
-}
-
-.page > header {
-  display: flex;
-  flex-wrap: wrap;
-  align-items: center;
-  gap: 0.4rem 0.75rem;
-  min-height: 4.5rem;
-  padding: 0.5rem 0;
-}
-
-.page hgroup {
-  display: block;
-  margin: 0 auto 0 0;
-}
-
-h1 {
-  margin: 0;
-  font-size: clamp(1.4rem, 3vw, 2rem);
-  font-weight: 500;
-}
-
-h1 span {
-  background: linear-gradient(var(--paper) 35%, #56609a);
-  background-clip: text;
-  padding-right: 0.1em;
-  color: transparent;
-  font-style: italic;
-}
-
-.segmented { background: var(--panel); }
-.segmented [aria-pressed="true"] { background: #333e7a; }
-
-.switcher { display: none; }
-
-.stepper {
-  display: flex;
-  align-items: center;
-  white-space: nowrap;
-}
-
-main {
-  display: grid;
-  grid-template-columns: minmax(0, 1fr) minmax(20rem, 0.64fr);
-  align-items: start;
-  gap: 1.25rem;
-}
-
-.beside {
-  display: grid;
-  grid-template: auto auto 1fr / minmax(0, 1fr);
-  align-self: stretch;
-  gap: 0.6rem;
-}
-
-.panel {
-  padding: 0.75rem 1rem;
-  border-radius: 18px;
-  background: var(--panel);
-}
-
-.gold-edged {
-  border: 1px solid rgb(255 212 121 / 0.5);
-  background: none;
-  color: var(--lamp);
-}
-
-.gold-edged:enabled:hover {
-  background: var(--lamp);
-  color: var(--night);
-}
-
-.loading {
-  display: grid;
-  place-content: center;
-  aspect-ratio: var(--board-shape);
-  margin: 0;
-  border-radius: 18px;
-  background: var(--panel);
-  color: var(--dim);
-}
-
-/* The worksheet goes between the board and the rest, or under the board if that would crowd them. */
-@media (min-width: 960px) and (height > 500px) {
-  .page.with-orders { max-width: calc(var(--board-width) * 1.64 + 12rem); }
-
-  .with-orders main {
-    grid-template-columns: minmax(0, 1fr) 12rem minmax(20rem, 0.64fr);
-    gap: 0.6rem;
-  }
-}
-
-@media (760px < width < 960px) and (height > 500px) {
-  .with-orders main { grid-template-rows: auto 1fr; row-gap: 0.6rem; }
-  .with-orders .beside { grid-area: 1 / 2 / span 2; align-self: start; }
-}
-
-/* On a small laptop, everything shrinks a little so that the hints stay in the window. */
-@media (min-width: 761px) and (500px < height <= 760px) {
-  :root { font-size: 81.25%; --font-size: 1rem; }
-}
-
-@media (min-width: 1500px) and (min-height: 920px) {
-  :root { font-size: 118.75%; }
-}
-
-/* A phone's window has the whole board, one panel, and the buttons that choose the panel. */
-@media (max-width: 760px), (max-height: 500px) {
-  .page {
-    display: grid;
-    grid-template: auto minmax(0, 1fr) / minmax(0, 1fr);
-    height: var(--height);
-    padding: 0 0.5rem 0.25rem;
-    --height: max(100dvh, 32rem);
-  }
-
-  main { grid-template: auto minmax(0, 1fr) auto / minmax(0, 1fr); align-items: stretch; gap: 0.25rem; }
-
-  /* The header's height doesn't depend on its words. The title gets the width that's left. */
-  .page > header {
-    display: grid;
-    grid-template-columns: minmax(0, 1fr) auto auto;
-    gap: 0.15rem 0;
-    padding: 0.15rem 0 0.25rem;
-  }
-
-  .page > header .segmented { grid-area: 2 / 1 / auto / span 3; width: 100%; }
-  .page > header > button { padding-inline: 0.55rem; }
-  .stepper { font-size: 0.9rem; }
-  .stepper button { min-width: 0; max-width: 9vw; }
-
-  /* If the notice of a sign needs two lines, it pushes the title out. */
-  .page hgroup {
-    display: flex;
-    flex-flow: column nowrap;
-    justify-content: flex-end;
-    gap: 0;
-    height: 2rem;
-    margin: 0;
-    overflow: hidden;
-  }
-
-  h1 { margin-block: auto; font-size: min(1.4rem, 5.4vw); white-space: nowrap; }
-  hgroup:has(p:not(:empty)) h1 { padding-bottom: 0.15rem; font-size: 1.05rem; line-height: 0.85rem; }
-  .segmented button { flex: 1 1 auto; padding-inline: 0.2rem; font-size: 0.8rem; }
-
-  .board,
-  .loading {
-    justify-self: center;
-    width: min(100%, (var(--height) - 21.6rem) * var(--board-shape));
-  }
-
-  .beside { display: contents; }
-  .panel { padding: 0.4rem 0.6rem; }
-
-  main:not(.front-keypad) .panel.keypad,
-  main:not(.front-street) .panel.street,
-  main:not(.front-orders) .panel.orders { display: none; }
-
-  /* The advice is only clipped, so that a screen reader still announces a hint or a win. */
-  main:not(.front-advice) .panel.advice { position: fixed; clip-path: inset(50%); }
-  main:not(.front-advice) .advice button { display: none; }
-
-  .switcher { display: flex; width: 100%; }
-  .switcher button { flex-basis: 0; height: 2.15rem; font-size: 0.9rem; }
-
-  /* Held sideways, it has the header in one row, and the panel beside the board. */
-  @media (orientation: landscape) and (height < 36rem) {
-    .page { max-width: 60rem; --height: max(100dvh, 18rem); }
-    .page > header { grid-template-columns: minmax(0, 1fr) auto auto auto; min-height: 0; }
-    .page > header .segmented { grid-area: auto; margin-right: 0.25rem; padding: 0; }
-    .page > header button { height: 2.25rem; min-height: 0; }
-    .page > header .wide-only { display: none; }
-    header .segmented button { flex-direction: column; gap: 0; padding: 0 0.5rem; line-height: 1.1; }
-    .stepper button { max-width: 2.25rem; }
-    h1 { font-size: min(1.4rem, 3.2vw); }
-
-    main {
-      --board-width: min(54%, (var(--height) - 2.9rem) * var(--board-shape));
-      grid-template: minmax(0, 1fr) auto / var(--board-width) minmax(0, 1fr);
-    }
-
-    .board,
-    .loading { grid-row: span 2; align-self: start; width: 100%; }
-  }
-}
-
-/* A high-contrast theme replaces the page's colors, but not a canvas's. So each picture keeps the
-   ground that it was drawn for, and the board's clear buttons get no borders to hide its selection. */
-@media (forced-colors: active) {
-  .board,
-  canvas { forced-color-adjust: none; }
-
-  canvas { background: var(--panel); }
-  .board canvas { border-radius: inherit; }
-  .board button { border: none; outline-color: var(--lamp); }
-
-  /* A button that's on has the theme's own pair of colors, for all that's in it. */
-  [aria-pressed="true"] { background: Highlight !important; forced-color-adjust: none; }
-
-  [aria-pressed="true"],
-  [aria-pressed="true"] * {
-    color: HighlightText !important;
-    text-decoration-color: currentColor !important;
-  }
-}

@@ -1,5 +1,4 @@
 // Skyline in the Fog: a skyline puzzle in which the depth of the fog is one of the unknowns.
-import icons { Icon }
 import widgets/tooltips
 import ./keyboard
 import ./session/dragging
@@ -7,11 +6,10 @@ import ./session/panels
 import ./session/play
 import ./views/advice { Advice }
 import ./views/board { Board }
+import ./views/header { Header }
 import ./views/help { Help }
 import ./views/keypad { Keypad }
 import ./views/orders { Orders }
-import ./views/picker { Picker }
-import ./views/signs { SignNotice }
 import ./views/street_view { StreetView }
 import ./views/switcher { Switcher }
 
@@ -19,16 +17,7 @@ view Page() {
   var shows_help = false
 
   <div class="page dark" class.with-orders={panels.shows_orders} on.keydown={keyboard.press(event)}>
-    <header>
-      <hgroup>
-        <h1>"Skyline " <span>"in the Fog"</span></h1>
-        <SignNotice/>
-      </hgroup>
-      <Picker/>
-      <button class="ghost" aria-label="How to play" on.click={@shows_help = true}>
-        <Icon name={icons.circle_question_mark}/><span class="wide-only">"How to play"</span>
-      </button>
-    </header>
+    <Header on.help={@shows_help = true}/>
     <main class="front-{panels.in_front.name}">
       if play.current is some(game) and dragging.pictured is some(pictured) {
         <Board game={pictured}/>

@@ -1,0 +1,5 @@
+.stepper {
+  display: flex;
+  align-items: center;
+  white-space: nowrap;
+}

@@ -1,0 +1,2 @@
+/* Only a phone shows it. */
+.switcher { display: none; }
