@@ -48,11 +48,3 @@ button { min-height: 2.4rem; }
   background: var(--lamp);
   color: var(--night);
 }
-
-@media (max-width: 760px), (max-height: 500px) {
-  .advice { gap: 0.3rem; line-height: 1.35; }
-  [role="status"] { overflow-y: auto; }
-
-  /* A sign's button may have brought the win into sight, so this keeps clear of its place. */
-  .won button { margin-right: calc(var(--sign-width) + 0.4rem); }
-}

@@ -67,8 +67,3 @@ button { touch-action: manipulation; }
   background: #4b58a8;
   color: var(--paper);
 }
-
-/* The tools' names have to fit beside a sign's button on the smallest phone, held sideways. */
-@media (orientation: landscape) and (max-height: 500px) {
-  .tools button { font-size: min(0.8rem, 1.9vw); }
-}

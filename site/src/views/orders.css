@@ -1,6 +1,7 @@
+/* The worksheet is wide and low, except where a wide window has a column for it. */
 .orders {
   display: grid;
-  grid-template: auto minmax(0, 1fr) auto / minmax(0, 1fr);
+  grid-template: auto minmax(0, 1fr) / minmax(0, 1fr) auto;
   align-self: stretch;
   gap: 0.5rem;
 }
@@ -19,6 +20,7 @@ p {
 
 ul {
   display: grid;
+  grid-column: span 2;
   grid-template-columns: repeat(auto-fill, minmax(9.5rem, 1fr));
   align-content: start;
   gap: 0.25rem;
@@ -85,7 +87,10 @@ small {
   font-size: 0.75rem;
 }
 
-.mark-these { min-height: 2.4rem; }
+.mark-these {
+  grid-area: 1 / 2;
+  min-height: 2.4rem;
+}
 
 .orders-button {
   flex: none;
@@ -95,25 +100,4 @@ small {
 .orders-button[aria-expanded="true"] {
   background: var(--paper);
   color: var(--night);
-}
-
-/* Under the board or on a phone, the worksheet is wide and low. */
-@media (width < 960px), (max-height: 500px) {
-  .orders { grid-template: auto minmax(0, 1fr) / minmax(0, 1fr) auto; }
-  .mark-these { grid-area: 1 / 2; }
-  ul { grid-column: span 2; }
-}
-
-@media (max-width: 760px), (max-height: 500px) {
-  .orders { gap: 0.3rem; }
-  .orders-button { display: none; }
-  header { line-height: 1.2; }
-  ul { grid-template-columns: repeat(auto-fill, minmax(6.5rem, 1fr)); gap: 0.2rem; overflow: auto; }
-  li button { outline-offset: -2px; }
-  .order { min-height: 2.35rem; padding-left: 0.35rem; }
-  .heights { font-size: 0.9rem; }
-
-  /* A long list of depths runs on under the cross. */
-  small { font-size: 0.7rem; white-space: nowrap; }
-  .cross { position: relative; width: 2rem; padding-bottom: 0.75rem; }
 }

@@ -19,8 +19,3 @@
   white-space: normal;
   touch-action: manipulation;
 }
-
-@media (max-width: 760px), (max-height: 500px) {
-  .sign-notice { font-size: 0.75rem; line-height: 1rem; }
-  .sign-button { margin-left: 0.4rem; }
-}

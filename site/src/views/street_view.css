@@ -89,33 +89,3 @@ p {
 }
 
 .back { display: none; }
-
-/* On a phone, the picture takes the height that the words leave, and gives its top to the header. */
-@media (max-width: 760px), (max-height: 500px) {
-  .street { container-type: size; overflow-y: auto; --words: 4rem; --crop: 0.16; }
-  .street.trying { --words: 5rem; }
-  header { position: relative; z-index: 1; height: 1.8rem; margin: 0; }
-  h2 { font-size: 1.05rem; }
-  ul, p { margin-top: 0.1rem; font-size: min(0.8rem, 4.3cqw); line-height: 1.25; text-align: center; }
-
-  .picture {
-    --width: min(100cqw, (100cqh - var(--words)) / (1 - var(--crop)) * var(--street-shape));
-    width: var(--width);
-    margin: calc(-1 * var(--crop) * var(--width) / (var(--street-shape))) auto 0;
-  }
-
-  canvas { clip-path: inset(calc(100% * var(--crop)) 0 0 round 10px 10px 0 0); }
-  .trial-label { top: auto; bottom: 87%; font-size: 0.8rem; }
-  .trying h2 { font-size: 0.95rem; }
-  .trying .turn { display: none; }
-  .back { display: inline-flex; }
-
-  /* Beside the board there's height for the whole picture, but the words may need more lines. */
-  @media (orientation: landscape) and (height < 36rem) {
-    .street { --words: 5rem; --crop: 0; }
-    .street.trying { --words: 6rem; }
-    header button { height: 1.8rem; min-height: 0; padding-inline: 0.25rem; }
-    h2, .trying h2 { font-size: min(1.05rem, 5.6cqw); }
-    .trial-label { top: 3%; bottom: auto; }
-  }
-}
