@@ -1,5 +1,5 @@
-import test_tabs { css }
-import ./player { described, hold, mark, open_game, selected }
+import test_tabs { css, open_tab }
+import ./player { described, hold, mark, open_game, press_all, selected, wait_for_board }
 
 with test_tabs
 
@@ -12,6 +12,17 @@ test "the board opens with its counts and its signs" {
   expect described(tab, "Dogwood & 1st") == "sign 3"
   expect described(tab, "Alder & 4th") == "unmarked"
   expect described(tab, "Fog on Birch") == "unmarked"
+}
+
+test "README.md's first deduction plays as it's shown" {
+  tab = open_tab("/?puzzle=haze-1")
+  tab.set_frame_rate(5)
+  wait_for_board(tab)
+  expect selected(tab) == "Birch & 1st"
+  press_all(tab, "4 right right 3 right 1 right 0")
+  expect described(tab, "Birch Boulevard from the west") == "count 1, met"
+  expect described(tab, "Birch Boulevard from the east") == "count 3, met"
+  expect tab.is_visible("11 heights and 3 fog depths to find")
 }
 
 test "a count takes the selection on to its street" {
