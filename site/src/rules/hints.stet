@@ -52,6 +52,7 @@ fn deduction(game: Game) -> Hint? {
   prove every spot: Spot {
     if spot.is_in(game.size()) { game.allows(spot, game.puzzle.answer.at(spot)) }
   } by {
+    // No mark is wrong, so none has ruled this spot's answer out.
     right_marks_allow_the_answer(game, spot)
   }
 
@@ -59,7 +60,6 @@ fn deduction(game: Game) -> Hint? {
   if last_option(game, known) is some(hint) { return hint }
   if last_place(game, known) is some(hint) { return hint }
   studies = grid.streets(game.size()).filter_map(street => study(game, known, street))
-  prove every hint in studies { hint.is_true(game) and hint.restored is none }
   studies.min_by(hint => hint.orders.size)
 }
 

@@ -97,6 +97,7 @@ proof fn the_answer_fits(game: Game, street: Street) {
   prove every spot: Spot {
     if spot.is_in(game.size()) { game.allows(spot, answer.at(spot)) }
   } by {
+    // No mark is wrong, so none has ruled this spot's answer out.
     right_marks_allow_the_answer(game, spot)
   }
 }
